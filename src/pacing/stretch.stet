@@ -1,0 +1,48 @@
+// One piece of a rate curve, and the area under it.
+//
+// Areas are exact integers, so that no rounding error builds up over a long run.
+
+pub module
+
+// These two limits keep the number of arrivals on any curve within an Int.
+pub const max_rate = 1_000_000_000
+pub const max_length = 876_000h  // This is 100 years.
+
+type Millionths = Decimal(6)
+
+// Requests per second.
+pub type Rate = Millionths where 0 <= it <= 1_000_000_000
+pub type Length = Duration where 0s < it <= max_length
+
+// The rate moves in a straight line from `first` to `last`.
+pub data Stretch { first: Rate, last: Rate, length: Length }
+
+pub fn steady(rate: Rate, length: Length) -> Stretch { Stretch { first: rate, last: rate, length } }
+
+pub fn ramp(first: Rate, last: Rate, length: Length) -> Stretch { Stretch { first, last, length } }
+
+pub fn pause(length: Length) -> Stretch { steady(0, length) }
+
+// An area is a rate in millionths times a time in microseconds, doubled so that a ramp's is whole.
+internal const area_per_request = 2_000_000_000_000
+
+// The area of the first `micros` of the stretch, times the stretch's length in microseconds. It's a
+// trapezoid, whose doubled area is its width times the sum of the rates at its two sides.
+pub spec fn Stretch.scaled_area(self, micros: Int) -> Int {
+  length = @length.micros()
+  left = @first.units * length
+  right = @first.units * (length - micros) + @last.units * micros
+  micros * (left + right)
+}
+
+// The area of the first `micros` of the stretch, rounded down.
+internal fn Stretch.area_until(self, micros: Int) -> i128 {
+  require 0 <= micros <= @length.micros()
+  claim result * @length.micros() <= @scaled_area(micros) < (result + 1) * @length.micros()
+
+  length = i128(@length.micros())
+  sides = i128(@first.units) * (2 * length - micros) + i128(@last.units) * micros
+
+  // This is sides * micros / length, in two parts because that product may not fit in an i128.
+  (sides / length) * micros + (sides % length) * micros / length
+}
