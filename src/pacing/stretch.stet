@@ -8,7 +8,7 @@ pub module
 pub const max_rate = 1_000_000_000
 pub const max_length = 876_000h  // This is 100 years.
 
-type Millionths = Decimal(6)
+pub type Millionths = Decimal(6)
 
 // Requests per second.
 pub type Rate = Millionths where 0 <= it <= 1_000_000_000
@@ -45,4 +45,9 @@ internal fn Stretch.area_until(self, micros: Int) -> i128 {
 
   // This is sides * micros / length, in two parts because that product may not fit in an i128.
   (sides / length) * micros + (sides % length) * micros / length
+}
+
+internal proof fn area_never_shrinks(stretch: Stretch, earlier: Int, later: Int) {
+  require 0 <= earlier <= later <= stretch.length.micros()
+  claim stretch.area_until(earlier) <= stretch.area_until(later)
 }

@@ -1,0 +1,130 @@
+// A rate curve, and the schedule of arrivals that it gives.
+//
+// Times are measured from the start of the run. Arrivals are numbered from 1, and arrival n is due
+// at the first microsecond at which the area under the curve reaches n - 1/2.
+
+pub module
+
+part curve_lemmas
+
+import ./stretch { Stretch, area_per_request, max_length }
+
+pub type TooLong {}
+
+// How long the curve has lasted at some point, and the area under it up to there.
+data Mark { micros: Int, area: i128 }
+
+// There's a mark where each stretch begins, and one more at the end.
+pub type Curve { pub readonly stretches: List<Stretch>, marks: List<Mark> }
+  claim @marks.size == @stretches.size + 1
+  claim every i, mark in @marks {
+    mark.micros == micros_of(@stretches[..i]) and mark.area == area_of(@stretches[..i])
+  }
+  claim micros_of(@stretches) <= max_length.micros()
+
+pub spec fn micros_of(stretches: [Stretch]) -> Int { stretches.sum(each => each.length.micros()) }
+
+pub spec fn area_of(stretches: [Stretch]) -> Int {
+  stretches.sum(each => (each.first.units + each.last.units) * each.length.micros())
+}
+
+// Joins the stretches end to end. Fails if together they last longer than `max_length`.
+pub fn Curve.of(stretches: [Stretch]) -> Curve fails TooLong {
+  claim fails == (micros_of(stretches) > max_length.micros())
+  claim if succeeds { result.stretches == stretches }
+
+  var end = Mark { micros: 0, area: 0 }
+  var marks: List<Mark> = [end]
+  for done, each in stretches {
+    invariant marks.size == done + 1 and marks[done] == end and end.micros <= max_length.micros()
+    invariant every i, mark in marks {
+      mark.micros == micros_of(stretches[..i]) and mark.area == area_of(stretches[..i])
+    }
+
+    micros = each.length.micros()
+    end = Mark { micros: end.micros + micros, area: end.area + each.area_until(micros) }
+    if end.micros > max_length.micros() { fail TooLong {} }
+    marks.push(end)
+  }
+
+  Curve { stretches, marks }
+}
+
+pub fn Curve.length(self) -> Duration {
+  claim result.micros() == micros_of(@stretches)
+
+  @marks[@stretches.size].micros * 1us
+}
+
+// The area under the curve up to a time, rounded down. The rate is 0 before and after the curve.
+fn Curve.area_until(self, micros: Int) -> i128 {
+  passed = @marks.partition_point(mark => mark.micros <= micros)
+  if passed == 0 { return 0 }
+  mark = @marks[passed - 1]
+  if passed == @marks.size { return mark.area }
+  mark.area + @stretches[passed - 1].area_until(micros - mark.micros)
+}
+
+// How many arrivals are scheduled at or before `time`.
+pub fn Curve.arrivals_by(self, time: Duration) -> Int {
+  Int((@area_until(time.micros()) + area_per_request / 2) / area_per_request)
+}
+
+// How many arrivals the whole curve has.
+pub fn Curve.arrivals(self) -> Int { @arrivals_by(@length()) }
+
+// When an arrival is due, or none if the curve has no arrival with that number.
+pub fn Curve.due_time(self, number: Int) -> Duration? {
+  claim (result is not none) == (1 <= number <= @arrivals())
+  claim if result is some(due) {
+    0s < due <= @length() and @arrivals_by(due - 1us) < number <= @arrivals_by(due)
+  }
+
+  if number < 1 or number > @arrivals() { return none }
+  var before = 0s, by = @length()
+  while by - before > 1us {
+    invariant 0s <= before < by <= @length() and @arrivals_by(before) < number <= @arrivals_by(by)
+
+    middle = before + (by - before) / 2
+    if @arrivals_by(middle) < number { before = middle } else { by = middle }
+  }
+
+  by
+}
+
+// At any time in any stretch, the number of arrivals is within half a request of the exact area.
+// Both sides are multiplied by the stretch's length, so that nothing is rounded.
+pub proof fn arrivals_track_the_area(curve: Curve, index: Int, time: Duration) {
+  require 0 <= index < curve.stretches.size
+  require micros_of(curve.stretches[..index])
+    <= time.micros()
+    <= micros_of(curve.stretches[..index + 1])
+
+  spec earlier = curve.stretches[..index]
+  spec current = curve.stretches[index]
+  spec area = area_of(earlier) * current.length.micros()
+    + current.scaled_area(time.micros() - micros_of(earlier))
+  spec request = area_per_request * current.length.micros()
+
+  claim -request <= 2 * (curve.arrivals_by(time) * request - area) <= request
+
+  area_within(curve, index, time.micros())
+  rounding_is_close(
+    curve.arrivals_by(time),
+    curve.area_until(time.micros()),
+    area,
+    current.length.micros(),
+  )
+}
+
+pub proof fn nothing_arrives_outside_the_curve(curve: Curve, time: Duration) {
+  claim if time <= 0s { curve.arrivals_by(time) == 0 }
+  claim if time >= curve.length() { curve.arrivals_by(time) == curve.arrivals() }
+}
+
+pub proof fn arrivals_never_fall(curve: Curve, earlier: Duration, later: Duration) {
+  require earlier <= later
+  claim curve.arrivals_by(earlier) <= curve.arrivals_by(later)
+
+  area_never_falls(curve, earlier.micros(), later.micros())
+}

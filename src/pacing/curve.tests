@@ -1,0 +1,68 @@
+import ./stretch { pause, ramp, steady }
+
+fn due_times(curve: Curve) -> List<Duration> {
+  var times = List<Duration>()
+  while curve.due_time(times.size + 1) is some(due) { times.push(due) }
+  times
+}
+
+test "a steady rate spaces its arrivals evenly" {
+  expect due_times(Curve.of([steady(4, 1s)])) == [125ms, 375ms, 625ms, 875ms]
+}
+
+test "a ramp's arrivals get closer as it rises, and further apart as it falls" {
+  // The area is t² on the way up, so arrival n is at the square root of n - 1/2.
+  expect due_times(Curve.of([ramp(0, 4, 2s)])) == [707_107us, 1_224_745us, 1_581_139us, 1_870_829us]
+  expect due_times(Curve.of([ramp(4, 0, 2s)])) == [129_172us, 418_862us, 775_256us, 1_292_894us]
+}
+
+test "a part of a request carries over a pause" {
+  expect due_times(Curve.of([steady(1, 300ms), pause(5s), steady(1, 1.7s)])) == [5.5s, 6.5s]
+}
+
+test "many short stretches lose nothing to rounding" {
+  expect Curve.of(List.filled(10_000, steady(1, 1ms))).arrivals() == 10
+}
+
+test "a curve may have no arrivals" {
+  for curve in [Curve.of([]), Curve.of([pause(1s)]), Curve.of([steady(0.4, 1s)])] {
+    expect curve.arrivals() == 0 and curve.due_time(1) is none
+  }
+}
+
+test "above a million a second, arrivals share a microsecond" {
+  expect due_times(Curve.of([steady(2_000_000, 2us)])) == [1us, 1us, 2us, 2us]
+}
+
+test "the largest curve is exact to its last arrival" {
+  curve = Curve.of([steady(1_000_000_000, max_length)])
+  expect curve.arrivals() == 3_153_600_000_000_000_000
+  expect curve.due_time(curve.arrivals()) == max_length
+  expect curve.due_time(curve.arrivals() - 1000) == max_length - 1us
+  expect Curve.of([pause(max_length), pause(1us)]) fails TooLong {}
+}
+
+data Sketch { first: u8, last: u8, extra_ms: u8 }
+
+test "the schedule follows an area that's added up a millisecond at a time" (sketches: [Sketch]) {
+  curve = Curve.of(
+    sketches.map(
+      each => ramp(
+        stretch.Rate(each.first),
+        stretch.Rate(each.last),
+        1ms + Int(each.extra_ms) * 1ms,
+      )
+    )
+  )
+
+  var area = 0.0, now = 0s
+  for each in sketches {
+    steps = 1 + Int(each.extra_ms)
+    for step in 0..steps {
+      progress = (F64(step) + 0.5) / F64(steps)
+      area += (F64(each.first) + (F64(each.last) - F64(each.first)) * progress) / 1000.0
+      now += 1ms
+      expect (F64(curve.arrivals_by(now)) - area).abs() <= 0.500_001
+    }
+  }
+}
