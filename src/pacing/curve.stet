@@ -7,12 +7,13 @@ pub module
 
 part curve_lemmas
 
-import ./stretch { Stretch, area_per_request, max_length }
+import ./stretch { Stretch, area_per_request, max_area_per_micro, max_length }
 
 pub type TooLong {}
 
 // How long the curve has lasted at some point, and the area under it up to there.
 data Mark { micros: Int, area: i128 }
+  where 0 <= micros <= max_length.micros(), 0 <= area <= i128(micros) * max_area_per_micro
 
 // There's a mark where each stretch begins, and one more at the end.
 pub type Curve { pub readonly stretches: List<Stretch>, marks: List<Mark> }
@@ -42,8 +43,8 @@ pub fn Curve.of(stretches: [Stretch]) -> Curve fails TooLong {
     }
 
     micros = each.length.micros()
+    if end.micros + micros > max_length.micros() { fail TooLong {} }
     end = Mark { micros: end.micros + micros, area: end.area + each.area_until(micros) }
-    if end.micros > max_length.micros() { fail TooLong {} }
     marks.push(end)
   }
 
@@ -58,15 +59,22 @@ pub fn Curve.length(self) -> Duration {
 
 // The area under the curve up to a time, rounded down. The rate is 0 before and after the curve.
 fn Curve.area_until(self, micros: Int) -> i128 {
+  claim 0 <= result <= max_length.micros() * max_area_per_micro
+  claim never panics
+
   passed = @marks.partition_point(mark => mark.micros <= micros)
   if passed == 0 { return 0 }
   mark = @marks[passed - 1]
   if passed == @marks.size { return mark.area }
+  proof next_mark(self, passed - 1)
   mark.area + @stretches[passed - 1].area_until(micros - mark.micros)
 }
 
 // How many arrivals are scheduled at or before `time`.
 pub fn Curve.arrivals_by(self, time: Duration) -> Int {
+  claim 0 <= result <= max_length.seconds() * stretch.max_rate
+  claim never panics
+
   Int((@area_until(time.micros()) + area_per_request / 2) / area_per_request)
 }
 
@@ -75,6 +83,8 @@ pub fn Curve.arrivals(self) -> Int { @arrivals_by(@length()) }
 
 // When an arrival is due, or none if the curve has no arrival with that number.
 pub fn Curve.due_time(self, number: Int) -> Duration? {
+  claim never panics
+  claim terminates
   claim (result is not none) == (1 <= number <= @arrivals())
   claim if result is some(due) {
     0s < due <= @length() and @arrivals_by(due - 1us) < number <= @arrivals_by(due)
@@ -84,6 +94,7 @@ pub fn Curve.due_time(self, number: Int) -> Duration? {
   var before = 0s, by = @length()
   while by - before > 1us {
     invariant 0s <= before < by <= @length() and @arrivals_by(before) < number <= @arrivals_by(by)
+    decreases (by - before).micros()
 
     middle = before + (by - before) / 2
     if @arrivals_by(middle) < number { before = middle } else { by = middle }
@@ -127,4 +138,21 @@ pub proof fn arrivals_never_fall(curve: Curve, earlier: Duration, later: Duratio
   claim curve.arrivals_by(earlier) <= curve.arrivals_by(later)
 
   area_never_falls(curve, earlier.micros(), later.micros())
+}
+
+// An arrival is among those scheduled by some time exactly when it's due by then.
+pub proof fn due_times_match_arrivals(curve: Curve, number: Int, time: Duration) {
+  require number >= 1
+  claim curve.arrivals_by(time) <= curve.arrivals()
+  claim (number <= curve.arrivals_by(time)) == (curve.due_time(number) is some(due) and due <= time)
+
+  nothing_arrives_outside_the_curve(curve, time)
+  if time <= curve.length() { arrivals_never_fall(curve, time, curve.length()) }
+  if curve.due_time(number) is some(due) {
+    if due <= time {
+      arrivals_never_fall(curve, due, time)
+    } else {
+      arrivals_never_fall(curve, time, due - 1us)
+    }
+  }
 }

@@ -25,6 +25,7 @@ pub fn pause(length: Length) -> Stretch { steady(0, length) }
 
 // An area is a rate in millionths times a time in microseconds, doubled so that a ramp's is whole.
 internal const area_per_request = 2_000_000_000_000
+internal const max_area_per_micro = 2 * max_rate * 1_000_000
 
 // The area of the first `micros` of the stretch, times the stretch's length in microseconds. It's a
 // trapezoid, whose doubled area is its width times the sum of the rates at its two sides.
@@ -39,6 +40,8 @@ pub spec fn Stretch.scaled_area(self, micros: Int) -> Int {
 internal fn Stretch.area_until(self, micros: Int) -> i128 {
   require 0 <= micros <= @length.micros()
   claim result * @length.micros() <= @scaled_area(micros) < (result + 1) * @length.micros()
+  claim 0 <= result <= micros * max_area_per_micro
+  claim never panics
 
   length = i128(@length.micros())
   sides = i128(@first.units) * (2 * length - micros) + i128(@last.units) * micros

@@ -1,0 +1,109 @@
+import ./notation
+
+fn pacer_for(text: Str, tolerance: Tolerance, max_in_flight: MaxInFlight) -> Pacer {
+  Pacer.new(notation.parse(text), Limits { tolerance, max_in_flight })
+}
+
+fn start(number: Int, due: Duration, started: Duration) -> Decision {
+  :start(Request { number, due, started })
+}
+
+fn missed(first: Int, last: Int, reason: Reason) -> Decision {
+  :missed(Miss { first, last, reason })
+}
+
+test "requests start on schedule, though none has been answered" {
+  var pacer = pacer_for("steady 2 for 1s", 0s, 10)
+  expect pacer.try_start(0s) == :wait(250ms)
+  expect pacer.try_start(250ms) == start(1, 250ms, 250ms)
+  expect pacer.try_start(250ms) == :wait(750ms)
+  expect pacer.try_start(750ms) == start(2, 750ms, 750ms)
+  expect pacer.try_start(750ms) == :done
+  expect pacer.counts == Counts { started: 2 } and pacer.in_flight.size == 2
+}
+
+test "a start may be as late as the tolerance, and no later" {
+  var pacer = pacer_for("steady 2 for 1s", 10ms, 10)
+  expect pacer.try_start(260ms) == start(1, 250ms, 260ms)
+  expect pacer.try_start(760ms + 1us) == missed(2, 2, :late)
+}
+
+test "a stall isn't made up for by a burst" {
+  var pacer = pacer_for("steady 10 for 10s", 100ms, 100)
+  expect pacer.try_start(5s) == missed(1, 49, :late)
+  expect pacer.try_start(5s) == start(50, 4.95s, 5s)
+  expect pacer.try_start(5s) == :wait(5.05s)
+}
+
+test "an arrival at the limit doesn't get a place that's freed later" {
+  var pacer = pacer_for("steady 10 for 1s", 1s, 1)
+  expect pacer.try_start(50ms) == start(1, 50ms, 50ms)
+  expect pacer.try_start(300ms) == missed(2, 3, :at_limit)
+  pacer.finish(1, 300ms)
+  expect pacer.try_start(300ms) == :wait(350ms)
+  expect pacer.try_start(350ms) == start(4, 350ms, 350ms)
+}
+
+test "an arrival that's both late and at the limit is late" {
+  var pacer = pacer_for("steady 10 for 1s", 100ms, 1)
+  _ = pacer.try_start(50ms)
+  expect pacer.try_start(300ms) == missed(2, 2, :late)
+  expect pacer.try_start(300ms) == missed(3, 3, :at_limit)
+}
+
+test "a visitor's wait includes the time by which the start was late" {
+  var pacer = pacer_for("steady 2 for 1s", 10ms, 1)
+  _ = pacer.try_start(255ms)
+  expect pacer.finish(1, 355ms) == 105ms
+}
+
+test "a caller's mistakes are refused" {
+  var pacer = pacer_for("steady 2 for 1s", 10ms, 1)
+  expect pacer.try_start(-1us) fails :clock_went_back
+  expect pacer.finish(1, 0s) fails :not_in_flight
+  _ = pacer.try_start(250ms)
+  expect pacer.try_start(249ms) fails :clock_went_back
+  expect pacer.finish(1, 249ms) fails :clock_went_back
+  pacer.finish(1, 250ms)
+  expect pacer.finish(1, 250ms) fails :not_in_flight
+}
+
+test "sleeping through the largest curve is counted in one call" {
+  var pacer = pacer_for("steady 1000000000 for 100y", 0s, 1)
+  expect pacer.try_start(9_000_000h) == missed(1, 3_153_600_000_000_000_000, :late)
+  expect pacer.try_start(9_000_000h) == :done
+}
+
+type Step = pass(ms: u8) | poll | finish_oldest
+
+test "matches a model that looks at every arrival" (steps: [Step], tolerance_ms: u8, spare: u8) {
+  tolerance = Int(tolerance_ms) * 1ms
+  limit = 1 + Int(spare) % 4
+  var pacer =
+    pacer_for("steady 50 for 400ms, pause for 200ms, steady 100 for 300ms", tolerance, limit)
+  var waiting = List.filled_by(20, i => 10ms + i * 20ms) + List.filled_by(30, i => 605ms + i * 10ms)
+  var now = 0s, running = List<Int>(), counts = Counts {}
+  for step in steps {
+    match step {
+      :pass(ms) => now += Int(ms) * 1ms
+      :finish_oldest => if not running.is_empty() { pacer.finish(running.remove(0), now) }
+      :poll => {
+        while pacer.try_start(now) is :start(_) | :missed(_) {}
+        while waiting.first() is some(due) and due <= now {
+          if now - due > tolerance {
+            counts.late += 1
+          } else if running.size == limit {
+            counts.at_limit += 1
+          } else {
+            counts.started += 1
+            running.push(51 - waiting.size)
+          }
+
+          _ = waiting.remove(0)
+        }
+      }
+    }
+
+    expect pacer.counts == counts and pacer.in_flight.keys().sorted() == running
+  }
+}
