@@ -5,20 +5,29 @@ import system
 import ./pacing/notation
 import ./pacing/pacer { Limits, MaxInFlight, Tolerance }
 import ./report
-import ./scenario { Scenario, Span }
+import ./scenario { Period, Scenario, Span }
 import ./simulation
 
 // Runs a curve of requests per second against made-up response times, and prints a summary.
 // A CURVE looks like "ramp 0 to 100 for 10s, steady 100 for 1m, pause for 5s".
 data Options {
   curve: Text,
-  tolerance: Tolerance = 10ms,                      // how late a request may start
-  max_in_flight: MaxInFlight = 100,                 // how many requests may run at once
+  tolerance: Tolerance = 10ms,  // how late a request may start
+  max_in_flight: MaxInFlight = 100,  // how many requests may run at once
   response: Span = Span { low: 50ms, high: 50ms },  // how long a response takes, such as 20ms..80ms
-  seed: Int = 1,                                    // chooses the response times within their range
+  slowdowns: List<Period>,  // requests that start then get slow responses; may be repeated
+  slow_response: Span = Span { low: 2s, high: 2s },  // how long those take
+  stalls: List<Period>,  // the load generator freezes then; may be repeated
+  seed: Int = 1,  // chooses the response times within their range
 }
 
-Options is cli.Cli { curve as "CURVE", response as "--response TIME[..TIME]" }
+Options is cli.Cli {
+  curve as "CURVE",
+  response as "--response TIME[..TIME]",
+  slowdowns as "--slowdown FROM..TO",
+  slow_response as "--slow-response TIME[..TIME]",
+  stalls as "--stall FROM..TO"
+}
 
 fn main() -> u8 {
   options = cli.read<Options>("pacer") catch e { return cli.report(e) }
@@ -27,7 +36,14 @@ fn main() -> u8 {
   }
 
   limits = Limits { tolerance: options.tolerance, max_in_flight: options.max_in_flight }
-  scenario = Scenario { response: options.response, seed: options.seed }
+  scenario = Scenario {
+    response: options.response,
+    slowdowns: options.slowdowns,
+    slow_response: options.slow_response,
+    stalls: options.stalls,
+    seed: options.seed,
+  }
+
   summary = simulation.run(curve, limits, scenario)
   io.write_stdout(report.text(summary)) catch e {
     return io.report(3, "pacer: output was lost: {e}")

@@ -46,7 +46,7 @@ test "a bad curve or option is refused" with scenarios {
     expect run_command("'pause for 1s, pause for 5'") == refusal(
       "stretch 2: a time needs a unit, as in 250ms or 1m30s, and is from 1us to 100 years"
     )
-    for option in ["--tolerance=-1ms", "--max-in-flight 0", "--response 2s..1s"] {
+    for option in ["--tolerance=-1ms", "--max-in-flight 0", "--response 2s..1s", "--stall 5s"] {
       expect run_command("'pause for 1s' {option}").exit_code == 2
     }
   })

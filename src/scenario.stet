@@ -9,7 +9,8 @@ pub data Span { low: Duration, high: Duration } where 0s <= low <= high <= max_l
 
 pub Span is Shown {
   fn text(self) -> Text {
-    "{time.format_duration(@low)}..{time.format_duration(@high)}"
+    low = time.format_duration(@low)
+    if @low == @high { low } else { "{low}..{time.format_duration(@high)}" }
   }
 }
 
@@ -24,11 +25,33 @@ pub Span is FromText {
   }
 }
 
-pub data Scenario { response: Span, seed: Int = 1 }
+// A part of the run, which includes its `low` and not its `high`.
+pub type Period = Span where it.low < it.high, "has to be a range of times, such as 10s..15s"
+
+fn Span.covers(self, moment: Duration) -> Bool { @low <= moment < @high }
+
+// A request that starts in one of the `slowdowns` takes `slow_response` in place of `response`.
+// During the `stalls`, the load generator itself is frozen.
+pub data Scenario {
+  response: Span,
+  slowdowns: List<Period> = [],
+  slow_response: Span = Span { low: 2s, high: 2s },
+  stalls: List<Period> = [],
+  seed: Int = 1,
+}
 
 // Each arrival has a random stream of its own, so that it takes the same time whichever others were
 // missed, and runs with different limits can be compared.
-pub fn Scenario.response_time(self, number: Int) -> Duration {
+pub fn Scenario.response_time(self, number: Int, started: Duration) -> Duration {
+  is_slow = @slowdowns.any(slowdown => slowdown.covers(started))
+  span = if is_slow { @slow_response } else { @response }
   var rng = random.stream(@seed, number)
-  rng.between(@response.low.micros(), @response.high.micros()) * 1us
+  rng.between(span.low.micros(), span.high.micros()) * 1us
+}
+
+// When a generator that meant to wake at `wanted` really does. One stall may run into another.
+pub fn Scenario.wake_time(self, wanted: Duration) -> Duration {
+  var woke = wanted
+  while @stalls.first_where(stall => stall.covers(woke)) is some(stall) { woke = stall.high }
+  woke
 }

@@ -5,5 +5,11 @@ test "a span is one time or a range" {
 }
 
 test "a response time is in its range" (response: Span, seed: Int, number: Int) {
-  expect response.low <= Scenario { response, seed }.response_time(number) <= response.high
+  expect response.low <= Scenario { response, seed }.response_time(number, 0s) <= response.high
+}
+
+test "stalls may overlap, and come in any order" {
+  stalls: List<Period> = [Span { low: 2s, high: 4s }, Span { low: 1s, high: 3s }]
+  scenario = Scenario { response: Span { low: 0s, high: 0s }, stalls }
+  expect [999ms, 1s, 4s, 5s].map(wanted => scenario.wake_time(wanted)) == [999ms, 4s, 4s, 5s]
 }

@@ -26,7 +26,7 @@ pub fn run(curve: Curve, limits: Limits, scenario: Scenario) -> Summary {
     simulation.deliver_responses(now)
     match simulation.try_start(scenario, now) {
       :start(_) | :missed(_) => {}
-      :wait(until) => now = until
+      :wait(until) => now = scenario.wake_time(until)
       :done => break
     }
   }
@@ -38,7 +38,7 @@ pub fn run(curve: Curve, limits: Limits, scenario: Scenario) -> Summary {
 fn Simulation.try_start(edit self, scenario: Scenario, now: Duration) -> Decision {
   decision = @pacer.try_start(now) catch _ { panic("the made-up clock never goes back") }
   if decision is :start(request) {
-    ends = now + scenario.response_time(request.number)
+    ends = now + scenario.response_time(request.number, now)
     @responses.push(Response { number: request.number, ends }, ends_sooner)
     @summary.peak_in_flight = max(@summary.peak_in_flight, @pacer.in_flight.size)
   }

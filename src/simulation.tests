@@ -28,3 +28,17 @@ test "a response that ends just as an arrival is due makes room for it" {
 test "a curve with no arrivals starts nothing" {
   expect run_text("pause for 1h", 1, answering_in(1s)) == Summary {}
 }
+
+test "a stall misses all but the arrivals that are within the tolerance" {
+  stalled = Scenario { ..answering_in(1ms), stalls: [Span { low: 1s, high: 2s }] }
+  summary = run_text("steady 1000 for 3s", 100, stalled)
+  expect summary.counts == Counts { started: 2010, late: 990 }
+  expect summary.longest_wait == 10.5ms
+}
+
+test "a slowdown fills the places, and the schedule carries on" {
+  slowed = Scenario { ..answering_in(1ms), slowdowns: [Span { low: 1s, high: 2s }] }
+
+  // The five requests from 1.05s to 1.45s each take 2s, so there's no room again until 3.05s.
+  expect run_text("steady 10 for 4s", 5, slowed).counts == Counts { started: 25, at_limit: 15 }
+}
