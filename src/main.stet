@@ -2,6 +2,7 @@
 import cli
 import io
 import system
+import ./breakdown { Breakdown }
 import ./pacing/notation
 import ./pacing/pacer { Limits, MaxInFlight, Tolerance }
 import ./report
@@ -44,8 +45,9 @@ fn main() -> u8 {
     seed: options.seed,
   }
 
-  summary = simulation.run(curve, limits, scenario)
-  io.write_stdout(report.text(summary)) catch e {
+  var breakdown = Breakdown.new(curve)
+  summary = simulation.run(curve, limits, scenario, decision => breakdown.record(decision))
+  io.write_stdout(report.text(summary, breakdown)) catch e {
     return io.report(3, "pacer: output was lost: {e}")
   }
 

@@ -8,19 +8,22 @@ fn refusal(message: Str) -> CommandResult {
 }
 
 test "a run prints its summary, and succeeds even if starts were missed" with scenarios {
+  curve = "steady 10 for 1s, pause for 1s, steady 2 for 1s"
   summary = """
-    scheduled            10
-    started               4
-    missed: late          0
-    missed: at limit      6
-    most in flight        2
+    stretch           scheduled  started  missed: late  missed: at limit
+    steady 10 for 1s         10        4             0                 6
+    pause for 1s              0        0             0                 0
+    steady 2 for 1s           2        1             1                 0
+    total                    12        5             1                 6
+
+    most in flight    2
     mean wait         450ms
     longest wait      450ms
-    last response at   1.1s
+    last response at  3.2s
 
     """
   with_tool(() => {
-    expect run_command("'steady 10 for 1s' --response 450ms --max-in-flight 2")
+    expect run_command("'{curve}' --response 450ms --max-in-flight 2 --stall 2s..2.5s")
       == CommandResult { stdout: summary }
   })
 }

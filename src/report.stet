@@ -1,25 +1,45 @@
-// Words a run's summary for the person who asked for it.
+// Words a run's results for the person who asked for it.
 
 import time
 import unicode
+import ./breakdown { Breakdown }
+import ./pacing/notation
+import ./pacing/pacer { Counts }
 import ./simulation { Summary }
 
-pub fn text(summary: Summary) -> Text {
-  counts = summary.counts
-  var rows: List<List<Text>> = [
-    ["scheduled", counts.total().with_commas()],
-    ["started", counts.started.with_commas()],
-    ["missed: late", counts.late.with_commas()],
-    ["missed: at limit", counts.at_limit.with_commas()],
-    ["most in flight", summary.peak_in_flight.with_commas()],
-  ]
+pub fn text(summary: Summary, breakdown: Breakdown) -> Text {
+  "{counts_table(summary.counts, breakdown)}\n{responses_table(summary)}"
+}
 
-  if counts.started > 0 {
-    mean_wait = Int(summary.total_wait_micros / counts.started) * 1us
+fn counts_table(total: Counts, breakdown: Breakdown) -> Text {
+  var rows: List<List<Text>> = [
+    ["stretch", "scheduled", "started", "missed: late", "missed: at limit"],
+  ]
+  for row in breakdown.rows {
+    rows.push(counts_row(notation.format(row.stretch), row.counts))
+  }
+
+  rows.push(counts_row("total", total))
+  unicode.format_table(rows, [:left, :right, :right, :right, :right])
+}
+
+fn counts_row(label: Str, counts: Counts) -> List<Text> {
+  var cells: List<Text> = [label]
+  for count in [counts.total(), counts.started, counts.late, counts.at_limit] {
+    cells.push(count.with_commas())
+  }
+
+  cells
+}
+
+fn responses_table(summary: Summary) -> Text {
+  var rows: List<List<Text>> = [["most in flight", summary.peak_in_flight.with_commas()]]
+  if summary.counts.started > 0 {
+    mean_wait = Int(summary.total_wait_micros / summary.counts.started) * 1us
     rows.push(["mean wait", time.format_duration(mean_wait)])
     rows.push(["longest wait", time.format_duration(summary.longest_wait)])
     rows.push(["last response at", time.format_duration(summary.last_response)])
   }
 
-  unicode.format_table(rows, [:left, :right])
+  unicode.format_table(rows, [:left, :left])
 }

@@ -19,12 +19,20 @@ fn ends_sooner(a: Response, b: Response) -> Bool { a.ends < b.ends }
 
 type Simulation { pacer: Pacer, responses: Heap<Response> = Heap(), summary: Summary = Summary {} }
 
-// Runs the whole curve, and then lets the requests that are in flight finish.
-pub fn run(curve: Curve, limits: Limits, scenario: Scenario) -> Summary {
+// Runs the whole curve, and then lets the requests that are in flight finish. `observe` is shown
+// each of the pacer's decisions.
+pub fn run<E>(
+  curve: Curve,
+  limits: Limits,
+  scenario: Scenario,
+  observe: fn(Decision) fails E,
+) -> Summary {
   var simulation = Simulation { pacer: Pacer.new(curve, limits) }, now = 0s
   loop {
     simulation.deliver_responses(now)
-    match simulation.try_start(scenario, now) {
+    decision = simulation.try_start(scenario, now)
+    observe(decision)
+    match decision {
       :start(_) | :missed(_) => {}
       :wait(until) => now = scenario.wake_time(until)
       :done => break

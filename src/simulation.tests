@@ -6,7 +6,7 @@ fn answering_in(response: Duration) -> Scenario {
 }
 
 fn run_text(text: Str, max_in_flight: pacer.MaxInFlight, scenario: Scenario) -> Summary {
-  run(notation.parse(text), Limits { tolerance: 10ms, max_in_flight }, scenario)
+  run(notation.parse(text), Limits { tolerance: 10ms, max_in_flight }, scenario, _ => {})
 }
 
 test "slow responses pile up, and are all waited for" {
@@ -41,4 +41,36 @@ test "a slowdown fills the places, and the schedule carries on" {
 
   // The five requests from 1.05s to 1.45s each take 2s, so there's no room again until 3.05s.
   expect run_text("steady 10 for 4s", 5, slowed).counts == Counts { started: 25, at_limit: 15 }
+}
+
+test "whatever the responses, each arrival is decided once and starts on its schedule" (
+  response_ms: u16,
+  stall_ms: u16,
+  spare: u8,
+) {
+  ramped = notation.parse("ramp 0 to 40 for 1s, pause for 1s, ramp 40 to 5 for 2s")
+  scenario = Scenario {
+    response: Span { low: 0s, high: Int(response_ms) * 1ms },
+    stalls: [Span { low: 500ms, high: 501ms + Int(stall_ms) * 1ms }],
+  }
+
+  var decided = List<Int>()
+  summary = run(
+    ramped,
+    Limits { tolerance: 30ms, max_in_flight: 1 + Int(spare) },
+    scenario,
+    decision => {
+      match decision {
+        :start(request) => {
+          expect request.due == ramped.due_time(request.number)
+          expect request.started == scenario.wake_time(request.due)
+          decided.push(request.number)
+        }
+        :missed(miss) => for number in miss.first..=miss.last { decided.push(number) }
+        :wait(_) | :done => {}
+      }
+    },
+  )
+
+  expect decided == List.filled_by(65, i => i + 1) and summary.counts.total() == 65
 }
