@@ -1,0 +1,51 @@
+// A load test on the real clock, with a task for each request. Put your own request in `send`.
+import tasks
+import ../src/pacing/notation
+import ../src/pacing/pacer { Counts, Limits, Pacer, Request }
+
+// The tasks share one pacer through this port.
+shared port Pace = Run { try_start, finish, counts }
+
+type Run { pacer: Pacer }
+
+fn Run.try_start(edit self, now: Duration) -> pacer.Decision {
+  @pacer.try_start(now) catch misuse { panic("{misuse}") }
+}
+
+fn Run.finish(edit self, number: Int, now: Duration) {
+  @pacer.finish(number, now) catch misuse { panic("{misuse}") }
+}
+
+fn Run.counts(self) -> Counts { @pacer.counts }
+
+fn next_request(began: MonotonicTime) -> tasks.Next<Request> {
+  loop {
+    now = Clock.monotonic() - began
+    match Pace.try_start(now) {
+      :start(request) => return :ok(request)
+      :missed(_) => {}  // The pacer has counted it.
+      :wait(until) => if tasks.sleep(until - now) is not :woke { return :done }
+      :done => return :done
+    }
+  }
+}
+
+fn load_test(take pacer: Pacer, send: concurrent fn(Request)) -> Counts {
+  began = Clock.monotonic()
+  with Pace = Run { pacer } {
+    // The pool has no limit of its own, which would make arrivals wait for responses.
+    tasks.workers(max_tasks: tasks.unlimited, next: () => next_request(began), work: request => {
+      send(request)
+      Pace.finish(request.number, Clock.monotonic() - began)
+    })
+
+    Pace.counts()
+  }
+}
+
+fn main() {
+  curve = notation.parse("ramp 0 to 100 for 1s, steady 100 for 1s")
+  limits = Limits { tolerance: 20ms, max_in_flight: 25 }
+  counts = load_test(Pacer.new(curve, limits), _ => { _ = tasks.sleep(300ms) })
+  Console.print("{counts.started} started, {counts.late} late, {counts.at_limit} at the limit")
+}

@@ -1,0 +1,36 @@
+shared port Site = Visitors { enter, leave, peak, served }
+
+type Visitors { inside: Int = 0, most: Int = 0, numbers: Set<Int> = Set() }
+
+fn Visitors.enter(edit self, number: Int) {
+  @inside += 1
+  @most = max(@most, @inside)
+  @numbers.add(number)
+}
+
+fn Visitors.leave(edit self) { @inside -= 1 }
+fn Visitors.peak(self) -> Int { @most }
+fn Visitors.served(self) -> Int { @numbers.size }
+
+test "with requests running at once, the limit holds and every arrival is counted"
+    with Site = Visitors {} {
+  limits = Limits { tolerance: 20ms, max_in_flight: 3 }
+  simulate(() => {
+    counts = load_test(Pacer.new(notation.parse("steady 20 for 1s"), limits), request => {
+      Site.enter(request.number)
+      _ = tasks.sleep((1 + request.number % 4) * 100ms)
+      Site.leave()
+    })
+
+    expect counts.total() == 20 and counts.started == Site.served()
+  })
+
+  expect Site.peak() <= 3
+}
+
+test "responses that take an hour don't hold up the next request" {
+  limits = Limits { tolerance: 2ms, max_in_flight: 100 }
+  counts =
+    load_test(Pacer.new(notation.parse("steady 20 for 5s"), limits), _ => { _ = tasks.sleep(1h) })
+  expect counts == Counts { started: 100 }
+}
