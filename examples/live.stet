@@ -1,14 +1,14 @@
 // A load test on the real clock, with a task for each request. Put your own request in `send`.
 import tasks
 import ../src/pacing/notation
-import ../src/pacing/pacer { Counts, Limits, Pacer, Request }
+import ../src/pacing/pacing { Counts, Limits, Pacer, Request }
 
 // The tasks share one pacer through this port.
 shared port Pace = Run { try_start, finish, counts }
 
 type Run { pacer: Pacer }
 
-fn Run.try_start(edit self, now: Duration) -> pacer.Decision {
+fn Run.try_start(edit self, now: Duration) -> pacing.Decision {
   @pacer.try_start(now) catch misuse { panic("{misuse}") }
 }
 

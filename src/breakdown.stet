@@ -1,7 +1,7 @@
 // Sorts a run's starts and misses by the stretch in which they were due.
 
 import ./pacing/curve { Curve }
-import ./pacing/pacer { Counts, Decision }
+import ./pacing/pacing { Counts, Decision }
 import ./pacing/stretch { Stretch }
 
 // The stretch's arrivals are those after the previous row's, up to `last_number`.

@@ -1,5 +1,5 @@
 import ./pacing/notation
-import ./pacing/pacer { Miss, Request }
+import ./pacing/pacing { Miss, Request }
 
 test "a miss is shared among the stretches that it reaches across" {
   var breakdown = Breakdown.new(notation.parse("steady 3 for 1s, pause for 1s, steady 5 for 1s"))

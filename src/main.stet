@@ -4,7 +4,7 @@ import io
 import system
 import ./breakdown { Breakdown }
 import ./pacing/notation
-import ./pacing/pacer { Limits, MaxInFlight, Tolerance }
+import ./pacing/pacing { Limits, MaxInFlight, Tolerance }
 import ./report
 import ./scenario { Period, Scenario, Span }
 import ./simulation

@@ -4,7 +4,7 @@ import time
 import unicode
 import ./breakdown { Breakdown }
 import ./pacing/notation
-import ./pacing/pacer { Counts }
+import ./pacing/pacing { Counts }
 import ./simulation { Summary }
 
 pub fn text(summary: Summary, breakdown: Breakdown) -> Text {

@@ -1,7 +1,7 @@
 // Drives a pacer against a scenario, on a made-up clock that jumps from one arrival to the next.
 
 import ./pacing/curve { Curve }
-import ./pacing/pacer { Counts, Decision, Limits, Pacer }
+import ./pacing/pacing { Counts, Decision, Limits, Pacer }
 import ./scenario { Scenario }
 
 // A wait runs from when a request was due until its response.

@@ -5,7 +5,7 @@ fn answering_in(response: Duration) -> Scenario {
   Scenario { response: Span { low: response, high: response } }
 }
 
-fn run_text(text: Str, max_in_flight: pacer.MaxInFlight, scenario: Scenario) -> Summary {
+fn run_text(text: Str, max_in_flight: pacing.MaxInFlight, scenario: Scenario) -> Summary {
   run(notation.parse(text), Limits { tolerance: 10ms, max_in_flight }, scenario, _ => {})
 }
 
