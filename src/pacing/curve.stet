@@ -115,7 +115,9 @@ pub proof fn arrivals_track_the_area(curve: Curve, index: Int, time: Duration) {
   spec current = curve.stretches[index]
   spec area = area_of(earlier) * current.length.micros()
     + current.scaled_area(time.micros() - micros_of(earlier))
-  spec request = area_per_request * current.length.micros()
+
+  // One request is a rate of a million millionths for a million microseconds, doubled.
+  spec request = 2 * 1_000_000 * 1_000_000 * current.length.micros()
 
   claim -request <= 2 * (curve.arrivals_by(time) * request - area) <= request
 

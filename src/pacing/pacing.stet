@@ -96,6 +96,10 @@ pub fn Pacer.try_start(edit self, now: Duration) -> Decision fails Misuse {
       and @in_flight.get(next) == request
   }
 
+  claim every other: Int {
+    other == next or @in_flight.get(other) == (old @in_flight).get(other)
+  }
+
   claim if succeeds and result is not :start(_) {
     @counts.started == before.started and identical(@in_flight, old @in_flight)
   }
@@ -179,6 +183,10 @@ pub fn Pacer.finish(edit self, number: Int, time: Duration) -> ignorable Duratio
   claim succeeds == (found is some(request) and request.started <= time)
   claim if fails { identical(self, old self) }
   claim identical(self, Pacer { ..old self, in_flight: @in_flight })
+  claim every other: Int {
+    other == number or @in_flight.get(other) == (old @in_flight).get(other)
+  }
+
   claim if succeeds and found is some(request) {
     result == time - request.due
       and not @in_flight.has(number)
