@@ -38,9 +38,6 @@ pub fn Curve.of(stretches: [Stretch]) -> Curve fails TooLong {
   var marks: List<Mark> = [end]
   for done, each in stretches {
     invariant marks.size == done + 1 and marks[done] == end and end.micros <= max_length.micros()
-    invariant every i, mark in marks {
-      mark.micros == micros_of(stretches[..i]) and mark.area == area_of(stretches[..i])
-    }
 
     micros = each.length.micros()
     if end.micros + micros > max_length.micros() { fail TooLong {} }

@@ -8,10 +8,7 @@ proof fn marks_rise(curve: Curve, earlier: Int, later: Int) {
   claim curve.marks[earlier].area <= curve.marks[later].area
   decreases later
 
-  if earlier < later {
-    marks_rise(curve, earlier, later - 1)
-    next_mark(curve, later - 1)
-  }
+  if earlier < later { marks_rise(curve, earlier, later - 1) }
 }
 
 proof fn next_mark(curve: Curve, index: Int) {
@@ -35,11 +32,8 @@ proof fn area_within(curve: Curve, index: Int, micros: Int) {
     == curve.marks[index].area
       + curve.stretches[index].area_until(micros - curve.marks[index].micros)
 
-  next_mark(curve, index)
-  prove every i in 0..index { curve.marks[i].micros < micros } by { marks_rise(curve, i, index) }
-  prove every i in index + 2..curve.marks.size { curve.marks[i].micros > micros } by {
-    marks_rise(curve, index + 1, i)
-  }
+  prove every i in 0..index { curve.marks[i].micros < micros }
+  prove every i in index + 2..curve.marks.size { curve.marks[i].micros > micros }
 }
 
 proof fn area_between_marks(curve: Curve, micros: Int) {

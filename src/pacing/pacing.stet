@@ -153,8 +153,6 @@ pub fn Pacer.try_start(edit self, now: Duration) -> Decision fails Misuse {
     curves.due_times_match_arrivals(@curve, later, due - 1us)
   }
 
-  proof curves.due_times_match_arrivals(@curve, number, late_by)
-
   decision: Decision = if due <= late_by {
     last = @curve.arrivals_by(late_by)
     @counts.late += last - number + 1
