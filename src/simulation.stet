@@ -39,7 +39,7 @@ pub fn run<E>(
     }
   }
 
-  simulation.deliver_responses(forever)
+  while simulation.responses.peek() is some(next) { simulation.deliver_responses(next.ends) }
   Summary { ..simulation.summary, counts: simulation.pacer.counts }
 }
 

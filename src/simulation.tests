@@ -74,3 +74,8 @@ test "whatever the responses, each arrival is decided once and starts on its sch
 
   expect decided == List.filled_by(65, i => i + 1) and summary.counts.total() == 65
 }
+
+test "a response is waited for even if it takes a century" {
+  summary = run_text("steady 1 for 1s", 1, answering_in(876_000h))
+  expect summary.longest_wait == 876_000h and summary.last_response == 876_000h + 500ms
+}
