@@ -16,9 +16,9 @@ data Options {
   tolerance: Tolerance = 10ms,  // how late a request may start
   max_in_flight: MaxInFlight = 100,  // how many requests may run at once
   response: Span = Span { low: 50ms, high: 50ms },  // how long a response takes, such as 20ms..80ms
-  slowdowns: List<Period>,  // requests that start then get slow responses; may be repeated
+  slowdowns: List<Period>,  // requests that start then get slow responses
   slow_response: Span = Span { low: 2s, high: 2s },  // how long those take
-  stalls: List<Period>,  // the load generator freezes then; may be repeated
+  stalls: List<Period>,  // the load generator freezes then
   seed: Int = 1,  // chooses the response times within their range
 }
 
