@@ -16,3 +16,19 @@
 4. I never have more requests in flight than my limit.
 5. Every arrival that has come due is counted exactly once, as started or missed.
 6. A missed start has a true reason, and is never sent later in a catch-up burst.
+
+## Other rules
+- The rate is 0 before and after the curve. A part of a request carries over from one stretch to the
+  next, even across a pause, and the total is the area rounded to the nearest request, with a half going up.
+- A start that's late by exactly the tolerance is still on time.
+- When the limit is reached, everything that's due is missed at once. Nothing queues for a place.
+- A finish frees its place when it's reported. Its time may be earlier than the last try's.
+- The pacer is done once the last arrival is counted, even if the curve goes on with a pause.
+- A written time is rounded down to the microsecond, and a year is 365 days. A rate is never rounded: one
+  with too many places is refused.
+- In the command, a response that ends just as an arrival is due makes room for it, and the requests
+  in flight at the end are all waited for.
+- In the command, a start or a miss is listed under the stretch in which it was due.
+- In the command, a stall or a slowdown includes its first moment and not its last. A slowdown goes by when
+  a request starts, and a stall doesn't delay the responses that are on their way.
+- In the command, a seed gives each arrival the same response time, whichever others are missed.
