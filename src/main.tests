@@ -1,10 +1,16 @@
 // These tests run the real main on a simulated machine.
-import server/scenarios { CommandResult, run_command }
+import server/scenarios { CommandResult, run_command, start_command }
 
 fn with_tool(scene: fn()) { scenarios.run(main, autostart: false, scene) }
 
 fn refusal(message: Str) -> CommandResult {
   CommandResult { exit_code: 2, stderr: "pacer: {message}\n" }
+}
+
+// The rest of the summary's line that begins with `label`, with one space between its figures.
+fn figures(result: CommandResult, label: Str) -> Text? {
+  line = try result.stdout.lines().first_where(line => line.starts_with(label))
+  line.trim_prefix(label).words().list().join(" ")
 }
 
 test "a run prints its summary, and succeeds even if starts were missed" with scenarios {
@@ -43,12 +49,59 @@ test "a seed repeats a run, and another seed changes it" with scenarios {
   })
 }
 
+test "--tolerance says how late a request may start" with scenarios {
+  // The generator wakes 50ms, 150ms, 250ms, 350ms and 450ms late for the first five arrivals.
+  command = "'steady 10 for 1s' --stall 0s..500ms"
+  with_tool(() => {
+    expect figures(run_command(command), "total") == "10 5 5 0"
+    expect figures(run_command("{command} --tolerance 149.999ms"), "total") == "10 6 4 0"
+    expect figures(run_command("{command} --tolerance 150ms"), "total") == "10 7 3 0"
+  })
+}
+
+test "each --slowdown slows the requests that start in it, by --slow-response" with scenarios {
+  // The requests at 250ms and 750ms are slow, and the other eight take 50ms.
+  command = "'steady 10 for 1s' --slowdown 250ms..350ms --slowdown 700ms..800ms"
+  with_tool(() => {
+    usual = run_command(command)
+    expect figures(usual, "mean wait") == "440ms" and figures(usual, "last response at") == "2.75s"
+
+    given = run_command("{command} --slow-response 3s")
+    expect figures(given, "mean wait") == "640ms" and figures(given, "last response at") == "3.75s"
+  })
+}
+
+test "options that are left out have the defaults that the help gives" with scenarios {
+  command = "'steady 1000 for 3s' --slowdown 1s..2s --stall 200ms..500ms"
+  defaults = "--tolerance 10ms --max-in-flight 100 --response 50ms --slow-response 2s"
+  varied = "'steady 100 for 1s' --response 1ms..1s"
+  with_tool(() => {
+    expect run_command(command) == run_command("{command} {defaults}")
+    expect run_command(varied) == run_command("{varied} --seed 1")
+    help = run_command("--help").stdout
+    for default in ["10ms", "100", "50ms", "2s", "1"] {
+      expect help.contains("({default} by default)")
+    }
+  })
+}
+
+test "a summary that can't be written ends the command with 3" with scenarios {
+  with_tool(() => {
+    command = start_command("'steady 1 for 1s'")
+    command.close_output()
+    expect command.wait_for_exit(1s) == 3
+    expect command.stderr().starts_with("pacer: output was lost: ")
+  })
+}
+
 test "a bad curve or option is refused" with scenarios {
   with_tool(() => {
     expect run_command("''") == refusal("the curve has no stretches")
     expect run_command("'pause for 1s, pause for 5'") == refusal(
       "stretch 2: a time needs a unit, as in 250ms or 1m30s, and is from 1us to 100 years"
     )
+    expect run_command("'pause for 100y, pause for 1s'")
+      == refusal("the curve is longer than 100 years")
     for option in ["--tolerance=-1ms", "--max-in-flight 0", "--response 2s..1s", "--stall 5s"] {
       expect run_command("'pause for 1s' {option}").exit_code == 2
     }

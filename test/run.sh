@@ -1,5 +1,5 @@
 #!/bin/sh
-# Runs the built program, $PROGRAM, on long curves. It runs in an empty folder.
+# Runs the built program, $PROGRAM, mostly on long curves. It runs in an empty folder.
 set -eu
 
 expect_line() {
@@ -18,3 +18,25 @@ expect_line 'total +3,154 +3,154 +0 +0'
 # The longest curve at the highest rate, all of which is missed in a stall.
 "$PROGRAM" 'steady 1000000000 for 99y, ramp 1000000000 to 0 for 1y' --stall 0s..100y > out
 expect_line 'total +3,137,832,000,000,000,000 +0 +3,137,832,000,000,000,000 +0'
+
+# The run in the README. A seed has to give the same response times in every later build.
+"$PROGRAM" 'ramp 0 to 100 for 10s, steady 100 for 1m, pause for 5s' \
+  --response 20ms..80ms --max-in-flight 50 --slowdown 30s..40s --stall 5s..6s > out
+diff - out <<'END'
+stretch                scheduled  started  missed: late  missed: at limit
+ramp 0 to 100 for 10s        500      446            54                 0
+steady 100 for 1m0s        6,000    5,250             0               750
+pause for 5s                   0        0             0                 0
+total                      6,500    5,696            54               750
+
+most in flight    50
+mean wait         135.461ms
+longest wait      2s
+last response at  1m10.039793s
+END
+
+# Standard output is closed, so the summary is lost.
+code=0
+"$PROGRAM" 'steady 1 for 1s' >&- 2> out || code=$?
+[ "$code" = 3 ] || { echo "expected exit code 3, but got $code"; exit 1; }
+expect_line 'pacer: output was lost: .*'
