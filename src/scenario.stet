@@ -40,18 +40,56 @@ pub data Scenario {
   seed: Int = 1,
 }
 
+pub spec fn is_during(periods: [Period], moment: Duration) -> Bool {
+  any period in periods { period.low <= moment < period.high }
+}
+
 // Each arrival has a random stream of its own, so that it takes the same time whichever others were
 // missed, and runs with different limits can be compared.
 pub fn Scenario.response_time(self, number: Int, started: Duration) -> Duration {
+  spec range = if is_during(@slowdowns, started) { @slow_response } else { @response }
+
+  claim range.low <= result <= range.high
+  claim never panics
+
   is_slow = @slowdowns.any(slowdown => slowdown.covers(started))
   span = if is_slow { @slow_response } else { @response }
   var rng = random.stream(@seed, number)
   rng.between(span.low.micros(), span.high.micros()) * 1us
 }
 
+// All that a start time decides about a response is whether it's one of the slow ones.
+pub proof fn start_only_chooses_the_range(
+  scenario: Scenario,
+  number: Int,
+  one: Duration,
+  other: Duration,
+) {
+  require is_during(scenario.slowdowns, one) == is_during(scenario.slowdowns, other)
+  claim scenario.response_time(number, one) == scenario.response_time(number, other)
+}
+
 // When a generator that meant to wake at `wanted` really does. One stall may run into another.
 pub fn Scenario.wake_time(self, wanted: Duration) -> Duration {
+  // It's the first moment from then on that's in no stall.
+  claim result >= wanted and not is_during(@stalls, result)
+  claim every moment: Duration {
+    if wanted <= moment < result { is_during(@stalls, moment) }
+  }
+
+  claim terminates
+
   var woke = wanted
-  while @stalls.first_where(stall => stall.covers(woke)) is some(stall) { woke = stall.high }
+  while @stalls.first_where(stall => stall.covers(woke)) is some(stall) {
+    invariant woke >= wanted
+    invariant every moment: Duration {
+      if wanted <= moment < woke { is_during(@stalls, moment) }
+    }
+
+    decreases max_length.micros() - woke.micros()
+
+    woke = stall.high
+  }
+
   woke
 }
