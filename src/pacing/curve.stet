@@ -5,9 +5,13 @@
 
 pub module
 
+must not panic
+
 part curve_lemmas
 
 import ./stretch { Stretch, area_per_request, max_area_per_micro, max_length }
+
+pub const max_arrivals: Int = max_length.seconds() * stretch.max_rate
 
 pub type TooLong {}
 
@@ -69,7 +73,7 @@ fn Curve.area_until(self, micros: Int) -> i128 {
 
 // How many arrivals are scheduled at or before `time`.
 pub fn Curve.arrivals_by(self, time: Duration) -> Int {
-  claim 0 <= result <= max_length.seconds() * stretch.max_rate
+  claim 0 <= result <= max_arrivals
   claim never panics
 
   Int((@area_until(time.micros()) + area_per_request / 2) / area_per_request)

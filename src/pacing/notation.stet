@@ -4,6 +4,8 @@
 
 pub module
 
+must not panic
+
 import time
 import ./curve { Curve }
 import ./stretch { Length, Millionths, Rate, Stretch }

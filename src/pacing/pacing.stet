@@ -4,6 +4,8 @@
 
 pub module
 
+must not panic
+
 import ./curve as curves { Curve }
 
 pub type Tolerance = Duration where it >= 0s, "can't be negative"
@@ -26,6 +28,7 @@ pub type Decision =
   | done                   // Every arrival is counted, though some may still be in flight.
 
 pub data Counts { started: Int = 0, late: Int = 0, at_limit: Int = 0 }
+  where started >= 0, late >= 0, at_limit >= 0, started + late + at_limit <= curves.max_arrivals
 
 pub fn Counts.missed(self) -> Int { @late + @at_limit }
 
@@ -53,7 +56,6 @@ pub type Pacer {
   pub readonly next_due: Duration?,  // when the first arrival that isn't counted yet is due
   latest: Duration,  // the last time that was given to `try_start`
 }
-  claim @counts.started >= 0 and @counts.late >= 0 and @counts.at_limit >= 0
   claim @counts.total() <= @curve.arrivals_by(@latest) and @latest >= 0s
   claim @next_due == @curve.due_time(@counts.total() + 1)
   claim @in_flight.size <= @limits.max_in_flight
@@ -79,6 +81,8 @@ pub fn Pacer.try_start(edit self, now: Duration) -> Decision fails Misuse {
   spec before = old @counts
   spec next = before.total() + 1
 
+  claim never panics
+  claim terminates
   claim fails == (now < old @latest)
   claim if fails { identical(self, old self) } else { @latest == now }
 
@@ -178,6 +182,8 @@ pub fn Pacer.try_start(edit self, now: Duration) -> Decision fails Misuse {
 pub fn Pacer.finish(edit self, number: Int, time: Duration) -> ignorable Duration fails Misuse {
   spec found = (old @in_flight).get(number)
 
+  claim never panics
+  claim terminates
   claim succeeds == (found is some(request) and request.started <= time)
   claim if fails { identical(self, old self) }
   claim identical(self, Pacer { ..old self, in_flight: @in_flight })

@@ -74,6 +74,26 @@ test "sleeping through the largest curve is counted in one call" {
   expect pacer.try_start(9_000_000h) == :done
 }
 
+const end_of_time = Int.max_value() * 1us  // This is clamped to the largest Duration.
+
+test "the widest limits and the furthest times are handled exactly" {
+  var pacer = pacer_for("steady 1000000000 for 100y", end_of_time, Int.max_value())
+  expect pacer.try_start(-end_of_time) fails :clock_went_back
+  expect pacer.try_start(0s) == :wait(1us)
+  expect pacer.try_start(end_of_time) == start(1, 1us, end_of_time)
+  expect pacer.finish(each(Int.min_value(), 0, Int.max_value()), end_of_time) fails :not_in_flight
+  expect pacer.finish(1, -end_of_time) fails :clock_went_back
+  expect pacer.finish(1, end_of_time) == end_of_time - 1us
+}
+
+test "all of the largest curve can be missed at the limit" {
+  var pacer = pacer_for("steady 1000000000 for 100y", end_of_time, 1)
+  _ = pacer.try_start(1us)
+  expect pacer.try_start(end_of_time) == missed(2, curves.max_arrivals, :at_limit)
+  expect pacer.try_start(end_of_time) == :done
+  expect pacer.counts.total() == 3_153_600_000_000_000_000
+}
+
 type Step = pass(ms: u8) | poll | finish_oldest
 
 test "matches a model that looks at every arrival" (steps: [Step], tolerance_ms: u8, spare: u8) {

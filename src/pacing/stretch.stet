@@ -4,6 +4,8 @@
 
 pub module
 
+must not panic
+
 // These two limits keep the number of arrivals on any curve within an Int.
 pub const max_rate = 1_000_000_000
 pub const max_length = 876_000h  // This is 100 years.
