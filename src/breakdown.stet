@@ -4,16 +4,18 @@ import ./pacing/curve { Curve }
 import ./pacing/pacing { Counts, Decision }
 import ./pacing/stretch { Stretch }
 
-// The stretch's arrivals are those after the previous row's, up to `last_number`.
-pub data Row { stretch: Stretch, last_number: Int, counts: Counts = Counts {} }
+// The curve gives the stretch `scheduled` arrivals, and the last of them is `last_number`.
+pub data Row { stretch: Stretch, scheduled: Int, last_number: Int, counts: Counts = Counts {} }
 
 pub type Breakdown { pub readonly rows: List<Row> }
 
 pub fn Breakdown.new(curve: Curve) -> Breakdown {
   var rows = List<Row>(), end = 0s
   for stretch in curve.stretches {
+    earlier = curve.arrivals_by(end)
     end += stretch.length
-    rows.push(Row { stretch, last_number: curve.arrivals_by(end) })
+    last_number = curve.arrivals_by(end)
+    rows.push(Row { stretch, scheduled: last_number - earlier, last_number })
   }
 
   Breakdown { rows }

@@ -47,7 +47,7 @@ fn main() -> u8 {
 
   var breakdown = Breakdown.new(curve)
   summary = simulation.run(curve, limits, scenario, decision => breakdown.record(decision))
-  io.write_stdout(report.text(summary, breakdown)) catch e {
+  io.write_stdout(report.text(curve, summary, breakdown)) catch e {
     return io.report(3, "pacer: output was lost: {e}")
   }
 

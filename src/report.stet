@@ -3,29 +3,32 @@
 import time
 import unicode
 import ./breakdown { Breakdown }
+import ./pacing/curve { Curve }
 import ./pacing/notation
 import ./pacing/pacing { Counts }
 import ./simulation { Summary }
 
-pub fn text(summary: Summary, breakdown: Breakdown) -> Text {
-  "{counts_table(summary.counts, breakdown)}\n{responses_table(summary)}"
+pub fn text(curve: Curve, summary: Summary, breakdown: Breakdown) -> Text {
+  "{counts_table(curve, summary.counts, breakdown)}\n{responses_table(summary)}"
 }
 
-fn counts_table(total: Counts, breakdown: Breakdown) -> Text {
+// What was scheduled comes from the curve and not from the counts, so that the columns wouldn't add
+// up if an arrival were dropped or counted twice.
+fn counts_table(curve: Curve, total: Counts, breakdown: Breakdown) -> Text {
   var rows: List<List<Text>> = [
     ["stretch", "scheduled", "started", "missed: late", "missed: at limit"],
   ]
   for row in breakdown.rows {
-    rows.push(counts_row(notation.format(row.stretch), row.counts))
+    rows.push(counts_row(notation.format(row.stretch), row.scheduled, row.counts))
   }
 
-  rows.push(counts_row("total", total))
+  rows.push(counts_row("total", curve.arrivals(), total))
   unicode.format_table(rows, [:left, :right, :right, :right, :right])
 }
 
-fn counts_row(label: Str, counts: Counts) -> List<Text> {
+fn counts_row(label: Str, scheduled: Int, counts: Counts) -> List<Text> {
   var cells: List<Text> = [label]
-  for count in [counts.total(), counts.started, counts.late, counts.at_limit] {
+  for count in [scheduled, counts.started, counts.late, counts.at_limit] {
     cells.push(count.with_commas())
   }
 
