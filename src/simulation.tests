@@ -1,5 +1,7 @@
+import ./breakdown { Breakdown }
 import ./pacing/notation
-import ./scenario { Span }
+import ./pacing/stretch { Rate }
+import ./scenario { Period, Span }
 
 fn answering_in(response: Duration) -> Scenario {
   Scenario { response: Span { low: response, high: response } }
@@ -78,4 +80,97 @@ test "whatever the responses, each arrival is decided once and starts on its sch
 test "a response is waited for even if it takes a century" {
   summary = run_text("steady 1 for 1s", 1, answering_in(876_000h))
   expect summary.longest_wait == 876_000h and summary.last_response == 876_000h + 500ms
+}
+
+// Times are multiples of 5ms and rates are round, so that events often fall on the same moment.
+type Ticks = Int where 0 <= it <= 40
+type Tens = Int where 0 <= it <= 20
+data Piece { first: Tens, last: Tens?, extra: Ticks }
+data Window { from: Ticks, extra: Ticks }
+type Pieces = List<Piece> where it.size <= 6
+type Windows = List<Window> where it.size <= 3
+
+data Setup {
+  pieces: Pieces,
+  tolerance: Ticks,
+  spare_places: Tens,
+  response: Window,
+  slow_response: Window,
+  slowdowns: Windows,
+  stalls: Windows,
+  seed: Int,
+}
+
+fn Piece.stretch(self) -> stretch.Stretch {
+  stretch.ramp(Rate(10 * @first), Rate(10 * (@last else @first)), (1 + @extra) * 5ms)
+}
+
+fn Window.span(self) -> Span { Span { low: @from * 5ms, high: (@from + @extra) * 5ms } }
+
+fn Window.period(self) -> Period {
+  Span { low: @from * 10ms, high: @from * 10ms + (1 + @extra) * 5ms }
+}
+
+// Decides each arrival by itself, with no pacer and no heap. Also gives the counts for each
+// stretch.
+fn model(curve: Curve, limits: Limits, scenario: Scenario) -> (Summary, List<Counts>) {
+  var summary = Summary {}, rows = List.filled(curve.stretches.size, Counts {})
+  var ends = List<Duration>(), row = 0, row_began = 0s
+  for number in 1..=curve.arrivals() {
+    due = curve.due_time(number) else panic("each arrival has a due time")
+    while due > row_began + curve.stretches[row].length {
+      row_began += curve.stretches[row].length
+      row += 1
+    }
+
+    var tried = due
+    for stall in scenario.stalls.sorted_by(stall => stall.low.micros()) {
+      if stall.low <= tried < stall.high { tried = stall.high }
+    }
+
+    running = ends.count(end => end > tried)
+    if tried - due > limits.tolerance {
+      rows[row].late += 1
+    } else if running >= limits.max_in_flight {
+      rows[row].at_limit += 1
+    } else {
+      // The response time is drawn from just the seed, the arrival's number and the range.
+      is_slow = scenario.slowdowns.any(slowdown => slowdown.low <= tried < slowdown.high)
+      response = if is_slow { scenario.slow_response } else { scenario.response }
+      end = tried + Scenario { response, seed: scenario.seed }.response_time(number, 0s)
+      ends.push(end)
+      rows[row].started += 1
+      summary.peak_in_flight = max(summary.peak_in_flight, running + 1)
+      summary.total_wait_micros += (end - due).micros()
+      summary.longest_wait = max(summary.longest_wait, end - due)
+      summary.last_response = max(summary.last_response, end)
+    }
+  }
+
+  summary.counts = Counts {
+    started: rows.sum(counts => counts.started),
+    late: rows.sum(counts => counts.late),
+    at_limit: rows.sum(counts => counts.at_limit),
+  }
+
+  (summary, rows)
+}
+
+test "a run and its breakdown match a model that looks at every arrival" (setup: Setup) {
+  drawn = Curve.of(setup.pieces.map(piece => piece.stretch()))
+  limits = Limits { tolerance: setup.tolerance * 5ms, max_in_flight: 1 + setup.spare_places }
+  scenario = Scenario {
+    response: setup.response.span(),
+    slowdowns: setup.slowdowns.map(window => window.period()),
+    slow_response: setup.slow_response.span(),
+    stalls: setup.stalls.map(window => window.period()),
+    seed: setup.seed,
+  }
+
+  var by_stretch = Breakdown.new(drawn)
+  summary = run(drawn, limits, scenario, decision => by_stretch.record(decision))
+  (expected, rows) = model(drawn, limits, scenario)
+  expect summary == expected
+  expect by_stretch.rows.map(row => row.counts) == rows
+  expect by_stretch.rows.map(row => row.scheduled) == rows.map(counts => counts.total())
 }
