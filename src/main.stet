@@ -2,7 +2,6 @@
 import cli
 import io
 import system
-import ./breakdown { Breakdown }
 import ./pacing/notation
 import ./pacing/pacing { Limits, MaxInFlight, Tolerance }
 import ./report
@@ -45,8 +44,7 @@ fn main() -> u8 {
     seed: options.seed,
   }
 
-  var breakdown = Breakdown.new(curve)
-  summary = simulation.run(curve, limits, scenario, decision => breakdown.record(decision))
+  (summary, breakdown) = simulation.run(curve, limits, scenario)
   io.write_stdout(report.text(curve, summary, breakdown)) catch e {
     return io.report(3, "pacer: output was lost: {e}")
   }

@@ -1,5 +1,6 @@
 // Drives a pacer against a scenario, on a made-up clock that jumps from one arrival to the next.
 
+import ./breakdown { Breakdown }
 import ./pacing/curve { Curve }
 import ./pacing/pacing { Counts, Decision, Limits, Pacer }
 import ./scenario { Scenario }
@@ -17,38 +18,45 @@ data Response { number: Int, ends: Duration }
 
 fn ends_sooner(a: Response, b: Response) -> Bool { a.ends < b.ends }
 
-type Simulation { pacer: Pacer, responses: Heap<Response> = Heap(), summary: Summary = Summary {} }
+type Simulation {
+  pacer: Pacer,
+  breakdown: Breakdown,
+  now: Duration = 0s,
+  responses: Heap<Response> = Heap(),
+  summary: Summary = Summary {},
+}
+  claim @breakdown.follows(@pacer.curve) and @breakdown.adds_up_to(@pacer.counts)
 
-// Runs the whole curve, and then lets the requests that are in flight finish. `observe` is shown
-// each of the pacer's decisions.
-pub fn run<E>(
-  curve: Curve,
-  limits: Limits,
-  scenario: Scenario,
-  observe: fn(Decision) fails E,
-) -> Summary {
-  var simulation = Simulation { pacer: Pacer.new(curve, limits) }, now = 0s
-  loop {
-    simulation.deliver_responses(now)
-    decision = simulation.try_start(scenario, now)
-    observe(decision)
-    match decision {
-      :start(_) | :missed(_) => {}
-      :wait(until) => now = scenario.wake_time(until)
-      :done => break
-    }
-  }
+// Runs the whole curve, and then lets the requests that are in flight finish.
+pub fn run(curve: Curve, limits: Limits, scenario: Scenario) -> (Summary, Breakdown) {
+  // Each row adds up to what the curve scheduled, and each column to its total.
+  claim result.0.counts.total() == curve.arrivals()
+  claim result.1.follows(curve) and result.1.adds_up_to(result.0.counts)
+  claim every row in result.1.rows { row.counts.total() == row.scheduled }
 
+  var simulation = Simulation.new(curve, limits)
+  while simulation.step(scenario) is not :done {}
   while simulation.responses.peek() is some(next) { simulation.deliver_responses(next.ends) }
-  Summary { ..simulation.summary, counts: simulation.pacer.counts }
+  (Summary { ..simulation.summary, counts: simulation.pacer.counts }, simulation.breakdown)
 }
 
-fn Simulation.try_start(edit self, scenario: Scenario, now: Duration) -> Decision {
-  decision = @pacer.try_start(now) catch _ { panic("the made-up clock never goes back") }
-  if decision is :start(request) {
-    ends = now + scenario.response_time(request.number, now)
-    @responses.push(Response { number: request.number, ends }, ends_sooner)
-    @summary.peak_in_flight = max(@summary.peak_in_flight, @pacer.in_flight.size)
+fn Simulation.new(curve: Curve, limits: Limits) -> Simulation {
+  Simulation { pacer: Pacer.new(curve, limits), breakdown: Breakdown.new(curve) }
+}
+
+// Asks the pacer for its next decision, and carries that out.
+fn Simulation.step(edit self, scenario: Scenario) -> Decision {
+  @deliver_responses(@now)
+  decision = @pacer.try_start(@now) catch _ { panic("the made-up clock never goes back") }
+  @breakdown.record(decision)
+  match decision {
+    :start(request) => {
+      ends = @now + scenario.response_time(request.number, @now)
+      @responses.push(Response { number: request.number, ends }, ends_sooner)
+      @summary.peak_in_flight = max(@summary.peak_in_flight, @pacer.in_flight.size)
+    }
+    :wait(until) => @now = scenario.wake_time(until)
+    :missed(_) | :done => {}
   }
 
   decision

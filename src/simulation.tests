@@ -1,4 +1,3 @@
-import ./breakdown { Breakdown }
 import ./pacing/notation
 import ./pacing/stretch { Rate }
 import ./scenario { Period, Span }
@@ -8,7 +7,7 @@ fn answering_in(response: Duration) -> Scenario {
 }
 
 fn run_text(text: Str, max_in_flight: pacing.MaxInFlight, scenario: Scenario) -> Summary {
-  run(notation.parse(text), Limits { tolerance: 10ms, max_in_flight }, scenario, _ => {})
+  run(notation.parse(text), Limits { tolerance: 10ms, max_in_flight }, scenario).0
 }
 
 test "slow responses pile up, and are all waited for" {
@@ -56,25 +55,22 @@ test "whatever the responses, each arrival is decided once and starts on its sch
     stalls: [Span { low: 500ms, high: 501ms + Int(stall_ms) * 1ms }],
   }
 
+  var simulation = Simulation.new(ramped, Limits { tolerance: 30ms, max_in_flight: 1 + Int(spare) })
   var decided = List<Int>()
-  summary = run(
-    ramped,
-    Limits { tolerance: 30ms, max_in_flight: 1 + Int(spare) },
-    scenario,
-    decision => {
-      match decision {
-        :start(request) => {
-          expect request.due == ramped.due_time(request.number)
-          expect request.started == scenario.wake_time(request.due)
-          decided.push(request.number)
-        }
-        :missed(miss) => for number in miss.first..=miss.last { decided.push(number) }
-        :wait(_) | :done => {}
+  loop {
+    match simulation.step(scenario) {
+      :start(request) => {
+        expect request.due == ramped.due_time(request.number)
+        expect request.started == scenario.wake_time(request.due)
+        decided.push(request.number)
       }
-    },
-  )
+      :missed(miss) => for number in miss.first..=miss.last { decided.push(number) }
+      :wait(_) => {}
+      :done => break
+    }
+  }
 
-  expect decided == List.filled_by(65, i => i + 1) and summary.counts.total() == 65
+  expect decided == List.filled_by(65, i => i + 1) and simulation.pacer.counts.total() == 65
 }
 
 test "a response is waited for even if it takes a century" {
@@ -167,8 +163,7 @@ test "a run and its breakdown match a model that looks at every arrival" (setup:
     seed: setup.seed,
   }
 
-  var by_stretch = Breakdown.new(drawn)
-  summary = run(drawn, limits, scenario, decision => by_stretch.record(decision))
+  (summary, by_stretch) = run(drawn, limits, scenario)
   (expected, rows) = model(drawn, limits, scenario)
   expect summary == expected
   expect by_stretch.rows.map(row => row.counts) == rows
