@@ -1,8 +1,8 @@
 // Drives a pacer against a scenario, on a made-up clock that jumps from one arrival to the next.
 
 import ./breakdown { Breakdown }
-import ./pacing/curve { Curve }
-import ./pacing/pacing { Counts, Decision, Limits, Pacer }
+import ./pacing/curve as curves { Curve }
+import ./pacing/pacing { Counts, Decision, Limits, Pacer, Request }
 import ./scenario { Scenario }
 
 // A wait runs from when a request was due until its response.
@@ -26,6 +26,30 @@ type Simulation {
   summary: Summary = Summary {},
 }
   claim @breakdown.follows(@pacer.curve) and @breakdown.adds_up_to(@pacer.counts)
+  claim @pacer.latest <= @now
+  claim answer_each_once(@responses.items(), @pacer.in_flight)
+  claim @pacer.in_flight.size <= @summary.peak_in_flight <= @pacer.limits.max_in_flight
+  claim total_wait_fits(@summary, @pacer)
+
+// Each request in flight has one response on its way, which follows its start.
+spec fn answer_each_once(responses: [Response], in_flight: Map<Int, Request>) -> Bool {
+  responses.size == in_flight.size and every response in responses {
+    in_flight.get(response.number) is some(request)
+      and request.started <= response.ends
+      and responses.count(other => other.number == response.number) == 1
+  }
+}
+
+// No Duration is more than 2^60 microseconds.
+spec fn total_wait_fits(summary: Summary, pacer: Pacer) -> Bool {
+  0 <= summary.total_wait_micros <= (pacer.counts.started - pacer.in_flight.size) * (1 << 60)
+}
+
+// Each step but the last either counts an arrival, or waits until one is due.
+spec fn Simulation.steps_left(self) -> Int {
+  is_waiting = @pacer.next_due is some(due) and @now < due
+  2 * (@pacer.curve.arrivals() - @pacer.counts.total()) + if is_waiting { 1 } else { 0 }
+}
 
 // Runs the whole curve, and then lets the requests that are in flight finish.
 pub fn run(curve: Curve, limits: Limits, scenario: Scenario) -> (Summary, Breakdown) {
@@ -33,10 +57,23 @@ pub fn run(curve: Curve, limits: Limits, scenario: Scenario) -> (Summary, Breakd
   claim result.0.counts.total() == curve.arrivals()
   claim result.1.follows(curve) and result.1.adds_up_to(result.0.counts)
   claim every row in result.1.rows { row.counts.total() == row.scheduled }
+  claim result.0.peak_in_flight <= limits.max_in_flight
+  claim never panics
+  claim terminates
 
   var simulation = Simulation.new(curve, limits)
-  while simulation.step(scenario) is not :done {}
-  while simulation.responses.peek() is some(next) { simulation.deliver_responses(next.ends) }
+  while simulation.step(scenario) is not :done {
+    decreases simulation.steps_left()
+  }
+
+  while simulation.responses.peek() is some(next) {
+    decreases simulation.responses.size
+
+    simulation.deliver_responses(next.ends)
+  }
+
+  // Every request that was started has been answered.
+  prove simulation.pacer.in_flight.is_empty()
   (Summary { ..simulation.summary, counts: simulation.pacer.counts }, simulation.breakdown)
 }
 
@@ -46,8 +83,27 @@ fn Simulation.new(curve: Curve, limits: Limits) -> Simulation {
 
 // Asks the pacer for its next decision, and carries that out.
 fn Simulation.step(edit self, scenario: Scenario) -> Decision {
+  claim never panics
+  claim terminates
+  claim identical(@pacer.curve, old @pacer.curve) and @pacer.limits == old @pacer.limits
+  claim if result is :done {
+    @pacer.counts.total() == @pacer.curve.arrivals()
+  } else {
+    0 <= @steps_left() < (old self).steps_left()
+  }
+
   @deliver_responses(@now)
   decision = @pacer.try_start(@now) catch _ { panic("the made-up clock never goes back") }
+  proof curves.due_times_match_arrivals(@pacer.curve, 1, @now)
+  prove @pacer.counts.total() <= @pacer.curve.arrivals()
+  prove if decision is :start(request) {
+    request.number == @breakdown.recorded + 1 and request.number == @pacer.counts.total()
+  }
+
+  prove if decision is :missed(miss) {
+    miss.first == @breakdown.recorded + 1 and miss.last == @pacer.counts.total()
+  }
+
   @breakdown.record(decision)
   match decision {
     :start(request) => {
@@ -63,7 +119,22 @@ fn Simulation.step(edit self, scenario: Scenario) -> Decision {
 }
 
 fn Simulation.deliver_responses(edit self, now: Duration) {
+  claim never panics
+  claim terminates
+  claim identical(@pacer.curve, old @pacer.curve) and @pacer.limits == old @pacer.limits
+  claim @pacer.counts == old @pacer.counts
+  claim if (old @responses).peek() is some(first) and first.ends <= now {
+    @responses.size < old @responses.size
+  }
+
   while @responses.peek() is some(response) and response.ends <= now {
+    invariant answer_each_once(@responses.items(), @pacer.in_flight)
+    invariant total_wait_fits(@summary, @pacer)
+    decreases @responses.size
+
+    spec before = @responses.items()
+    spec first = response
+    prove before[0] == response
     wait = @pacer.finish(response.number, response.ends) catch _ {
       panic("each request has one response, which follows its start")
     }
@@ -72,5 +143,12 @@ fn Simulation.deliver_responses(edit self, now: Duration) {
     @summary.longest_wait = max(@summary.longest_wait, wait)
     @summary.last_response = response.ends
     @responses.pop(ends_sooner)
+    prove every number: Int {
+      (@responses.items() + [first]).count(other => other.number == number)
+        == before.count(other => other.number == number)
+    }
+
+    prove @responses.items().count(other => other.number == first.number) == 0
+    prove every other in @responses.items() { other.number != first.number }
   }
 }

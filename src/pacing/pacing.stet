@@ -54,13 +54,13 @@ pub type Pacer {
   pub readonly counts: Counts,
   pub readonly in_flight: Map<Int, Request>,  // by number
   pub readonly next_due: Duration?,  // when the first arrival that isn't counted yet is due
-  latest: Duration,  // the last time that was given to `try_start`
+  pub readonly latest: Duration,  // the last time that was given to `try_start`
 }
   claim @counts.total() <= @curve.arrivals_by(@latest) and @latest >= 0s
   claim @next_due == @curve.due_time(@counts.total() + 1)
   claim @in_flight.size <= @limits.max_in_flight
   claim every number, request in @in_flight {
-    request.number == number and number <= @counts.total()
+    request.number == number and number <= @counts.total() and 0s < request.due <= request.started
   }
 
   // Nothing that happens in a run changes its schedule or its limits.
