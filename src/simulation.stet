@@ -1,5 +1,7 @@
 // Drives a pacer against a scenario, on a made-up clock that jumps from one arrival to the next.
 
+part simulation_lemmas
+
 import ./breakdown { Breakdown }
 import ./pacing/curve as curves { Curve }
 import ./pacing/pacing { Counts, Decision, Limits, Pacer, Request }
@@ -33,10 +35,17 @@ type Simulation {
 
 // Each request in flight has one response on its way, which follows its start.
 spec fn answer_each_once(responses: [Response], in_flight: Map<Int, Request>) -> Bool {
-  responses.size == in_flight.size and every response in responses {
-    in_flight.get(response.number) is some(request)
-      and request.started <= response.ends
-      and responses.count(other => other.number == response.number) == 1
+  responses.size == in_flight.size
+    and have_distinct_numbers(responses)
+    and every response in responses {
+      in_flight.get(response.number) is some(request) and request.started <= response.ends
+    }
+}
+
+spec fn have_distinct_numbers(responses: [Response]) -> Bool {
+  opaque
+  every response in responses {
+    responses.count(other => other.number == response.number) == 1
   }
 }
 
@@ -93,6 +102,7 @@ fn Simulation.step(edit self, scenario: Scenario) -> Decision {
   }
 
   @deliver_responses(@now)
+  spec before = self
   decision = @pacer.try_start(@now) catch _ { panic("the made-up clock never goes back") }
   proof curves.due_times_match_arrivals(@pacer.curve, 1, @now)
   prove @pacer.counts.total() <= @pacer.curve.arrivals()
@@ -108,7 +118,14 @@ fn Simulation.step(edit self, scenario: Scenario) -> Decision {
   match decision {
     :start(request) => {
       ends = @now + scenario.response_time(request.number, @now)
-      @responses.push(Response { number: request.number, ends }, ends_sooner)
+      response = Response { number: request.number, ends }
+      @responses.push(response, ends_sooner)
+      proof response_added(
+        before.responses.items(),
+        @responses.items(),
+        response,
+        before.pacer.in_flight,
+      )
       @summary.peak_in_flight = max(@summary.peak_in_flight, @pacer.in_flight.size)
     }
     :wait(until) => @now = scenario.wake_time(until)
@@ -143,12 +160,6 @@ fn Simulation.deliver_responses(edit self, now: Duration) {
     @summary.longest_wait = max(@summary.longest_wait, wait)
     @summary.last_response = response.ends
     @responses.pop(ends_sooner)
-    prove every number: Int {
-      (@responses.items() + [first]).count(other => other.number == number)
-        == before.count(other => other.number == number)
-    }
-
-    prove @responses.items().count(other => other.number == first.number) == 0
-    prove every other in @responses.items() { other.number != first.number }
+    proof response_removed(before, @responses.items(), first)
   }
 }
