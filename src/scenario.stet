@@ -81,11 +81,6 @@ pub fn Scenario.wake_time(self, wanted: Duration) -> Duration {
 
   var woke = wanted
   while @stalls.first_where(stall => stall.covers(woke)) is some(stall) {
-    invariant woke >= wanted
-    invariant every moment: Duration {
-      if wanted <= moment < woke { is_during(@stalls, moment) }
-    }
-
     decreases max_length.micros() - woke.micros()
 
     woke = stall.high

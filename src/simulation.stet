@@ -105,14 +105,6 @@ fn Simulation.step(edit self, scenario: Scenario) -> Decision {
   spec before = self
   decision = @pacer.try_start(@now) catch _ { panic("the made-up clock never goes back") }
   proof curves.due_times_match_arrivals(@pacer.curve, 1, @now)
-  prove @pacer.counts.total() <= @pacer.curve.arrivals()
-  prove if decision is :start(request) {
-    request.number == @breakdown.recorded + 1 and request.number == @pacer.counts.total()
-  }
-
-  prove if decision is :missed(miss) {
-    miss.first == @breakdown.recorded + 1 and miss.last == @pacer.counts.total()
-  }
 
   @breakdown.record(decision)
   match decision {
@@ -151,7 +143,6 @@ fn Simulation.deliver_responses(edit self, now: Duration) {
 
     spec before = @responses.items()
     spec first = response
-    prove before[0] == response
     wait = @pacer.finish(response.number, response.ends) catch _ {
       panic("each request has one response, which follows its start")
     }

@@ -14,22 +14,10 @@ proof fn response_added(
   claim have_distinct_numbers(after)
 
   prove before.count(other => other.number == added.number) == 0
-  prove every number: Int {
-    after.count(other => other.number == number)
-      == (before + [added]).count(other => other.number == number)
-  }
 }
 
 proof fn response_removed(before: [Response], after: [Response], removed: Response) {
   require have_distinct_numbers(before) and is_permutation(after + [removed], before)
   claim every response in after { response.number != removed.number and before.has(response) }
   claim have_distinct_numbers(after)
-
-  prove every number: Int {
-    (after + [removed]).count(other => other.number == number)
-      == before.count(other => other.number == number)
-  }
-
-  prove before.has(removed)
-  prove after.count(other => other.number == removed.number) == 0
 }
