@@ -1,0 +1,96 @@
+// What a pacer's caller can rely on over a whole run, whatever calls it makes and in whatever
+// order. These claims are about what the caller is told and does, and not about the pacer's own
+// records.
+
+import ./curve as curves { Curve }
+import ./pacing { Limits, Miss, Pacer, Request }
+
+pub type Call = try_start(now: Duration) | finish(number: Int, time: Duration)
+
+// All that the caller has been told: what to send, what was missed and which finishes were
+// accepted.
+pub data Told { starts: List<Request> = [], misses: List<Miss> = [], finishes: List<Int> = [] }
+
+spec fn Told.mentions(self, number: Int) -> Int {
+  @starts.count(request => request.number == number)
+    + @misses.count(miss => miss.first <= number <= miss.last)
+}
+
+spec fn Told.starts_between(self, from: Duration, until: Duration) -> Int {
+  @starts.count(request => from <= request.started <= until)
+}
+
+// Makes the calls on a new pacer, and carries on after any that's refused.
+pub fn make_calls(curve: Curve, limits: Limits, calls: [Call]) -> (Pacer, Told) {
+  spec counts = result.0.counts
+  spec told_so_far = result.1
+
+  // No arrival is lost, sent twice, or both missed and sent.
+  claim every number: Int {
+    told_so_far.mentions(number) == if 1 <= number <= counts.total() { 1 } else { 0 }
+  }
+
+  claim counts.started == told_so_far.starts.size
+
+  // The site never has more requests open than the limit.
+  claim told_so_far.starts.size - told_so_far.finishes.size <= limits.max_in_flight
+
+  // There's no burst. No period has more starts than the curve has arrivals in that period and the
+  // tolerance before it.
+  claim every from: Duration, until: Duration {
+    if 0s <= from <= until {
+      told_so_far.starts_between(from, until)
+        <= curve.arrivals_by(until) - curve.arrivals_by(from - limits.tolerance - 1us)
+    }
+  }
+
+  var pacer = Pacer.new(curve, limits), told = Told {}
+  for call in calls {
+    invariant identical(pacer.curve, curve) and pacer.limits == limits
+    invariant every number: Int {
+      told.mentions(number) == if 1 <= number <= pacer.counts.total() { 1 } else { 0 }
+    }
+
+    invariant pacer.counts.started == told.starts.size
+    invariant told.starts.size - told.finishes.size == pacer.in_flight.size
+    invariant every from: Duration, until: Duration {
+      told.starts_between(from, until) <= max(
+        0,
+        min(pacer.counts.total(), curve.arrivals_by(until))
+          - curve.arrivals_by(from - limits.tolerance - 1us),
+      )
+    }
+
+    match call {
+      :try_start(now) => match (pacer.try_start(now) catch _ { continue }) {
+        :start(request) => {
+          prove every time: Duration {
+            (request.number <= curve.arrivals_by(time)) == (request.due <= time)
+          } by {
+            curves.due_times_match_arrivals(curve, request.number, time)
+          }
+
+          told.starts.push(request)
+        }
+        :missed(miss) => told.misses.push(miss)
+        :wait(_) | :done => {}
+      }
+      :finish(number, time) => {
+        pacer.finish(number, time) catch _ { continue }
+        told.finishes.push(number)
+      }
+    }
+  }
+
+  prove every from: Duration, until: Duration {
+    if 0s <= from <= until {
+      curve.arrivals_by(from - limits.tolerance - 1us) <= curve.arrivals_by(until)
+    }
+  } by {
+    if 0s <= from <= until {
+      curves.arrivals_never_fall(curve, from - limits.tolerance - 1us, until)
+    }
+  }
+
+  (pacer, told)
+}

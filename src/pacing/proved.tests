@@ -1,0 +1,22 @@
+import ./notation
+
+test "a run goes on after a call that's refused" {
+  calls: List<Call> = [
+    :try_start(50ms),
+    :finish(2, 60ms),
+    :try_start(40ms),
+    :try_start(400ms),
+    :finish(1, 400ms),
+    :try_start(450ms),
+  ]
+
+  limits = Limits { tolerance: 10ms, max_in_flight: 1 }
+  expect make_calls(notation.parse("steady 10 for 1s"), limits, calls).1 == Told {
+    starts: [
+      Request { number: 1, due: 50ms, started: 50ms },
+      Request { number: 5, due: 450ms, started: 450ms },
+    ],
+    misses: [Miss { first: 2, last: 4, reason: :late }],
+    finishes: [1],
+  }
+}
