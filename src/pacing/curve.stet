@@ -80,7 +80,14 @@ pub fn Curve.arrivals_by(self, time: Duration) -> Int {
 }
 
 // How many arrivals the whole curve has.
-pub fn Curve.arrivals(self) -> Int { @arrivals_by(@length()) }
+pub fn Curve.arrivals(self) -> Int {
+  // It's the area rounded to the nearest request, with a half going up.
+  spec request = 2 * 1_000_000 * 1_000_000
+
+  claim -request < 2 * (result * request - area_of(@stretches)) <= request
+
+  @arrivals_by(@length())
+}
 
 // When an arrival is due, or none if the curve has no arrival with that number.
 pub fn Curve.due_time(self, number: Int) -> Duration? {

@@ -24,6 +24,11 @@ test "many short stretches lose nothing to rounding" {
   expect Curve.of(List.filled(10_000, steady(1, 1ms))).arrivals() == 10
 }
 
+test "half a request is rounded up, and anything less is rounded down" {
+  expect Curve.of([steady(2.5, 1s)]).arrivals() == 3
+  expect Curve.of([steady(2.499999, 1s)]).arrivals() == 2
+}
+
 test "a curve may have no arrivals" {
   for curve in [Curve.of([]), Curve.of([pause(1s)]), Curve.of([steady(0.4, 1s)])] {
     expect curve.arrivals() == 0 and curve.due_time(1) is none

@@ -27,6 +27,10 @@ test "a length that's out of range is refused" {
   expect parse("pause for {length}") fails Problem.bad_stretch(1, :bad_length)
 }
 
+test "a time is rounded down to the microsecond, and a year is 365 days" {
+  expect parse("pause for 1999ns, pause for 1y").stretches == [pause(1us), pause(365 * 24h)]
+}
+
 test "a curve can't be empty or too long" {
   expect parse(each("", " ,\n")) fails Problem.empty
   expect parse("pause for 100y, pause for 1us") fails Problem.too_long

@@ -83,7 +83,7 @@ pub fn Pacer.try_start(edit self, now: Duration) -> Decision fails Misuse {
 
   claim never panics
   claim terminates
-  claim fails == (now < old @latest)
+  claim if now < old @latest { fails :clock_went_back } else { succeeds }
   claim if fails { identical(self, old self) } else { @latest == now }
 
   // A request starts on time, and only if there's room for it.
@@ -124,6 +124,14 @@ pub fn Pacer.try_start(edit self, now: Duration) -> Decision fails Misuse {
       @curve.due_time(number) is some(due)
         and due <= now
         and (miss.reason == :late) == (now - due > @limits.tolerance)
+    }
+  }
+
+  // Nothing queues. A miss takes all that are late, or at the limit all that are due.
+  claim if succeeds and result is :missed(miss) {
+    match miss.reason {
+      :late => not (@next_due is some(due) and now - due > @limits.tolerance)
+      :at_limit => not (@next_due is some(due) and due <= now)
     }
   }
 
@@ -174,6 +182,8 @@ pub fn Pacer.try_start(edit self, now: Duration) -> Decision fails Misuse {
   }
 
   @next_due = @curve.due_time(@counts.total() + 1)
+  proof curves.due_times_match_arrivals(@curve, @counts.total() + 1, now)
+  proof curves.due_times_match_arrivals(@curve, @counts.total() + 1, late_by)
   decision
 }
 
@@ -185,6 +195,8 @@ pub fn Pacer.finish(edit self, number: Int, time: Duration) -> ignorable Duratio
   claim never panics
   claim terminates
   claim succeeds == (found is some(request) and request.started <= time)
+  claim if fails and found is none { fails :not_in_flight }
+  claim if fails and found is not none { fails :clock_went_back }
   claim if fails { identical(self, old self) }
   claim identical(self, Pacer { ..old self, in_flight: @in_flight })
   claim every other: Int {

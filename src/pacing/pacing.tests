@@ -51,6 +51,20 @@ test "an arrival that's both late and at the limit is late" {
   expect pacer.try_start(300ms) == missed(3, 3, :at_limit)
 }
 
+test "a finish may be reported after a later try, and only then frees its place" {
+  var pacer = pacer_for("steady 10 for 1s", 10ms, 1)
+  _ = pacer.try_start(50ms)
+  expect pacer.try_start(150ms) == missed(2, 2, :at_limit)
+  expect pacer.finish(1, 100ms) == 50ms
+  expect pacer.try_start(250ms) == start(3, 250ms, 250ms)
+}
+
+test "the pacer is done at the last arrival, though a pause follows" {
+  var pacer = pacer_for("steady 1 for 1s, pause for 1h", 0s, 1)
+  _ = pacer.try_start(500ms)
+  expect pacer.try_start(500ms) == :done
+}
+
 test "a visitor's wait includes the time by which the start was late" {
   var pacer = pacer_for("steady 2 for 1s", 10ms, 1)
   _ = pacer.try_start(255ms)
