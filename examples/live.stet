@@ -18,6 +18,14 @@ fn Run.finish(edit self, number: Int, now: Duration) {
 
 fn Run.counts(self) -> Counts { @pacer.counts }
 
+// A request's place, which is freed however its task ends. The pool carries on after a panic, so
+// otherwise that request would count toward the limit for the rest of the run.
+unique type Place { number: Int, began: MonotonicTime } cleanup report_finish(number, began)
+
+fn report_finish(number: Int, began: MonotonicTime) {
+  Pace.finish(number, Clock.monotonic() - began)
+}
+
 fn next_request(began: MonotonicTime) -> tasks.Next<Request> {
   loop {
     now = Clock.monotonic() - began
@@ -35,8 +43,8 @@ fn load_test(take pacer: Pacer, send: concurrent fn(Request)) -> Counts {
   with Pace = Run { pacer } {
     // The pool has no limit of its own, which would make arrivals wait for responses.
     tasks.workers(max_tasks: tasks.unlimited, next: () => next_request(began), work: request => {
+      _place = Place { number: request.number, began }
       send(request)
-      Pace.finish(request.number, Clock.monotonic() - began)
     })
 
     Pace.counts()

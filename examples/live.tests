@@ -1,3 +1,5 @@
+import sim
+
 shared port Site = Visitors { enter, leave, peak, served }
 
 type Visitors { inside: Int = 0, most: Int = 0, numbers: Set<Int> = Set() }
@@ -33,4 +35,27 @@ test "responses that take an hour don't hold up the next request" {
   counts =
     load_test(Pacer.new(notation.parse("steady 20 for 5s"), limits), _ => { _ = tasks.sleep(1h) })
   expect counts == Counts { started: 100 }
+}
+
+test "each request is sent at its time, and its response frees its place" {
+  // Arrivals are 50ms apart, so the one place is free again for every third.
+  limits = Limits { tolerance: 2ms, max_in_flight: 1 }
+  began = Clock.monotonic()
+  counts = load_test(Pacer.new(notation.parse("steady 20 for 3s"), limits), request => {
+    expect request.number % 3 == 1 and request.due == request.number * 50ms - 25ms
+    expect request.due <= Clock.monotonic() - began <= request.due + 2ms
+    _ = tasks.sleep(120ms)
+  })
+
+  expect counts == Counts { started: 20, at_limit: 40 }
+}
+
+test "a request that panics frees its place" {
+  sim.allow_panics(1)
+  limits = Limits { tolerance: 2ms, max_in_flight: 1 }
+  counts = load_test(Pacer.new(notation.parse("steady 20 for 1s"), limits), request => {
+    if request.number == 3 { panic("a bug in the tester's request") }
+  })
+
+  expect counts == Counts { started: 20 }
 }
