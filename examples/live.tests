@@ -37,6 +37,13 @@ test "responses that take an hour don't hold up the next request" {
   expect counts == Counts { started: 100 }
 }
 
+test "the pool has no limit of its own, even with thousands of requests in flight" {
+  limits = Limits { tolerance: 2ms, max_in_flight: 5000 }
+  counts =
+    load_test(Pacer.new(notation.parse("steady 100 for 50s"), limits), _ => { _ = tasks.sleep(1h) })
+  expect counts == Counts { started: 5000 }
+}
+
 test "each request is sent at its time, and its response frees its place" {
   // Arrivals are 50ms apart, so the one place is free again for every third.
   limits = Limits { tolerance: 2ms, max_in_flight: 1 }
