@@ -156,7 +156,6 @@ pub proof fn due_times_match_arrivals(curve: Curve, number: Int, time: Duration)
   claim curve.arrivals_by(time) <= curve.arrivals()
   claim (number <= curve.arrivals_by(time)) == (curve.due_time(number) is some(due) and due <= time)
 
-  nothing_arrives_outside_the_curve(curve, time)
   if time <= curve.length() { arrivals_never_fall(curve, time, curve.length()) }
   if curve.due_time(number) is some(due) {
     if due <= time {

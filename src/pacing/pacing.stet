@@ -183,7 +183,6 @@ pub fn Pacer.try_start(edit self, now: Duration) -> Decision fails Misuse {
 
   @next_due = @curve.due_time(@counts.total() + 1)
   proof curves.due_times_match_arrivals(@curve, @counts.total() + 1, now)
-  proof curves.due_times_match_arrivals(@curve, @counts.total() + 1, late_by)
   decision
 }
 

@@ -46,7 +46,6 @@ pub fn make_calls(curve: Curve, limits: Limits, calls: [Call]) -> (Pacer, Told) 
 
   var pacer = Pacer.new(curve, limits), told = Told {}
   for call in calls {
-    invariant identical(pacer.curve, curve) and pacer.limits == limits
     invariant every number: Int {
       told.mentions(number) == if 1 <= number <= pacer.counts.total() { 1 } else { 0 }
     }
