@@ -32,3 +32,5 @@
 - In the command, a stall or a slowdown includes its first moment and not its last. A slowdown goes by when
   a request starts, and a stall doesn't delay the responses that are on their way.
 - In the command, a seed gives each arrival the same response time, whichever others are missed.
+- In the command, the mean wait is over the requests that were started, rounded down to the microsecond.
+- In the example, a request that panics counts as started, and frees its place.
