@@ -66,3 +66,27 @@ test "a request that panics frees its place" {
 
   expect counts == Counts { started: 20 }
 }
+
+// A generator that's short of CPU. Each reading of the clock holds the core for a millisecond.
+type BusyCore {}
+
+BusyCore is Clock {
+  forward now, monotonic_micros
+
+  fn monotonic(self) -> MonotonicTime {
+    Timer.block_core(1ms)
+    Clock.monotonic()
+  }
+}
+
+test "responses still free their places when a try takes as long as the gap between arrivals" {
+  limits = Limits { tolerance: 20ms, max_in_flight: 2 }
+  with Clock = BusyCore {} {
+    counts = load_test(Pacer.new(notation.parse("steady 1000 for 1s"), limits), _ => {
+      _ = tasks.sleep(100ms)
+    })
+
+    // Each of the two places is used ten times.
+    expect counts == Counts { started: 20, at_limit: 980 }
+  }
+}

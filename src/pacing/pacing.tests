@@ -35,6 +35,13 @@ test "a stall isn't made up for by a burst" {
   expect pacer.try_start(5s) == :wait(5.05s)
 }
 
+test "a caller that tries as often as arrivals come goes on sending after a stall" {
+  // It wakes at 20ms, too late for the first ten arrivals, and then tries once a millisecond.
+  var pacer = pacer_for("steady 1000 for 1s", 10ms, 1000)
+  for ms in 20..=1020 { _ = pacer.try_start(ms * 1ms) }
+  expect pacer.counts == Counts { started: 990, late: 10 }
+}
+
 test "an arrival at the limit doesn't get a place that's freed later" {
   var pacer = pacer_for("steady 10 for 1s", 1s, 1)
   expect pacer.try_start(50ms) == start(1, 50ms, 50ms)
