@@ -74,6 +74,15 @@ pub fn Pacer.new(take curve: Curve, limits: Limits) -> Pacer {
   Pacer { curve, limits, counts: Counts {}, in_flight: Map(), next_due, latest: 0s }
 }
 
+// The arrival isn't counted yet, it's due and within the tolerance, and there's room for it.
+spec fn Pacer.could_start(self, number: Int, now: Duration) -> Bool {
+  number > @counts.total()
+    and @in_flight.size < @limits.max_in_flight
+    and @curve.due_time(number) is some(due)
+    and due <= now
+    and now - due <= @limits.tolerance
+}
+
 // Reports that the caller is ready to start a request, and decides on the earliest arrival that's
 // due. Call it again until it says to wait, with a new reading of the clock each time, so that the
 // time spent sending one request counts toward the next one's lateness.
@@ -85,6 +94,14 @@ pub fn Pacer.try_start(edit self, now: Duration) -> Decision fails Misuse {
   claim terminates
   claim if now < old @latest { fails :clock_went_back } else { succeeds }
   claim if fails { identical(self, old self) } else { @latest == now }
+
+  // No try is wasted. If there's room, and any arrival could still start, then one does.
+  claim every number: Int {
+    if succeeds and (old self).could_start(number, now) { result is :start(_) }
+  }
+
+  // A caller with nothing to send is let go, so that it can see to its responses.
+  claim if succeeds and result is not :start(_) { result is :wait(_) | :done }
 
   // A request starts on time, and only if there's room for it.
   claim if succeeds and result is :start(request) {
