@@ -29,9 +29,8 @@ fn report_finish(number: Int, began: MonotonicTime) {
 fn next_request(began: MonotonicTime) -> tasks.Next<Request> {
   loop {
     now = Clock.monotonic() - began
-    match Pace.try_start(now) {
+    match Pace.try_start(now).action {
       :start(request) => return :ok(request)
-      :missed(_) => {}  // The pacer has counted it.
       :wait(until) => if tasks.sleep(until - now) is not :woke { return :done }
       :done => return :done
     }

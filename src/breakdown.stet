@@ -85,11 +85,9 @@ pub fn Breakdown.new(curve: Curve) -> Breakdown {
 
 // Takes a pacer's decisions, which have to come in order, with none left out.
 pub fn Breakdown.record(edit self, decision: Decision) {
-  match decision {
-    :start(request) => @count(request.number, request.number, none)
-    :missed(miss) => @count(miss.first, miss.last, miss.reason)
-    :wait(_) | :done => {}
-  }
+  if decision.late is some(miss) { @count(miss.first, miss.last, :late) }
+  if decision.at_limit is some(miss) { @count(miss.first, miss.last, :at_limit) }
+  if decision.action is :start(request) { @count(request.number, request.number, none) }
 }
 
 // Counts the arrivals from `first` to `last` as missed for a reason, or as started if there's none.

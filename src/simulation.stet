@@ -71,7 +71,7 @@ pub fn run(curve: Curve, limits: Limits, scenario: Scenario) -> (Summary, Breakd
   claim terminates
 
   var simulation = Simulation.new(curve, limits)
-  while simulation.step(scenario) is not :done {
+  while simulation.step(scenario).action is not :done {
     decreases simulation.steps_left()
   }
 
@@ -95,7 +95,7 @@ fn Simulation.step(edit self, scenario: Scenario) -> Decision {
   claim never panics
   claim terminates
   claim identical(@pacer.curve, old @pacer.curve) and @pacer.limits == old @pacer.limits
-  claim if result is :done {
+  claim if result.action is :done {
     @pacer.counts.total() == @pacer.curve.arrivals()
   } else {
     0 <= @steps_left() < (old self).steps_left()
@@ -107,7 +107,7 @@ fn Simulation.step(edit self, scenario: Scenario) -> Decision {
   proof curves.due_times_match_arrivals(@pacer.curve, 1, @now)
 
   @breakdown.record(decision)
-  match decision {
+  match decision.action {
     :start(request) => {
       ends = @now + scenario.response_time(request.number, @now)
       response = Response { number: request.number, ends }
@@ -121,7 +121,7 @@ fn Simulation.step(edit self, scenario: Scenario) -> Decision {
       @summary.peak_in_flight = max(@summary.peak_in_flight, @pacer.in_flight.size)
     }
     :wait(until) => @now = scenario.wake_time(until)
-    :missed(_) | :done => {}
+    :done => {}
   }
 
   decision

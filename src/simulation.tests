@@ -58,13 +58,19 @@ test "whatever the responses, each arrival is decided once and starts on its sch
   var simulation = Simulation.new(ramped, Limits { tolerance: 30ms, max_in_flight: 1 + Int(spare) })
   var decided = List<Int>()
   loop {
-    match simulation.step(scenario) {
+    decision = simulation.step(scenario)
+    for missed in [decision.late, decision.at_limit] {
+      if missed is some(miss) {
+        for number in miss.first..=miss.last { decided.push(number) }
+      }
+    }
+
+    match decision.action {
       :start(request) => {
         expect request.due == ramped.due_time(request.number)
         expect request.started == scenario.wake_time(request.due)
         decided.push(request.number)
       }
-      :missed(miss) => for number in miss.first..=miss.last { decided.push(number) }
       :wait(_) => {}
       :done => break
     }

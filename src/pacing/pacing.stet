@@ -19,13 +19,39 @@ pub data Request { number: Int, due: Duration, started: Duration }
 pub type Reason = late | at_limit
 
 // The arrivals numbered from `first` to `last`, including both, will never be started.
-pub data Miss { first: Int, last: Int, reason: Reason }
+pub data Miss { first: Int, last: Int }
 
-pub type Decision =
-  | start(Request)  // Send it now, and call `finish` when it ends.
-  | missed(Miss)
+pub spec fn includes(missed: Miss?, number: Int) -> Bool {
+  missed is some(miss) and miss.first <= number <= miss.last
+}
+
+pub type Action =
+  | start(Request)         // Send it now, and call `finish` when it ends.
   | wait(until: Duration)  // Nothing is due before then.
   | done                   // Every arrival is counted, though some may still be in flight.
+
+// What to do now, and which arrivals this try missed for each reason. A miss never takes an
+// action's place, since a caller that had fallen behind would find a new miss on every try.
+pub data Decision { action: Action, late: Miss? = none, at_limit: Miss? = none }
+
+// The counts grew by just the arrivals that the decision names, which follow on without a gap.
+spec fn Decision.accounts_for(self, before: Counts, after: Counts) -> Bool {
+  last_late = before.total() + (after.late - before.late)
+  last_missed = last_late + (after.at_limit - before.at_limit)
+  spans(@late, before.total(), last_late)
+    and spans(@at_limit, last_late, last_missed)
+    and match @action {
+      :start(request) => after.started == before.started + 1 and request.number == last_missed + 1
+      :wait(_) | :done => after.started == before.started
+    }
+}
+
+spec fn spans(missed: Miss?, previous: Int, last: Int) -> Bool {
+  match missed {
+    some(miss) => previous < last and miss.first == previous + 1 and miss.last == last
+    none => previous == last
+  }
+}
 
 pub data Counts { started: Int = 0, late: Int = 0, at_limit: Int = 0 }
   where started >= 0, late >= 0, at_limit >= 0, started + late + at_limit <= curves.max_arrivals
@@ -74,133 +100,108 @@ pub fn Pacer.new(take curve: Curve, limits: Limits) -> Pacer {
   Pacer { curve, limits, counts: Counts {}, in_flight: Map(), next_due, latest: 0s }
 }
 
-// The arrival isn't counted yet, it's due and within the tolerance, and there's room for it.
-spec fn Pacer.could_start(self, number: Int, now: Duration) -> Bool {
-  number > @counts.total()
-    and @in_flight.size < @limits.max_in_flight
-    and @curve.due_time(number) is some(due)
-    and due <= now
-    and now - due <= @limits.tolerance
+spec fn Pacer.is_on_time(self, number: Int, now: Duration) -> Bool {
+  @curve.due_time(number) is some(due) and due <= now and now - due <= @limits.tolerance
 }
 
-// Reports that the caller is ready to start a request, and decides on the earliest arrival that's
-// due. Call it again until it says to wait, with a new reading of the clock each time, so that the
-// time spent sending one request counts toward the next one's lateness.
-pub fn Pacer.try_start(edit self, now: Duration) -> Decision fails Misuse {
-  spec before = old @counts
-  spec next = before.total() + 1
+spec fn Pacer.could_start(self, number: Int, now: Duration) -> Bool {
+  number > @counts.total() and @is_on_time(number, now) and @in_flight.size < @limits.max_in_flight
+}
 
+// Reports that the caller is ready to start a request. It's given the earliest arrival that's due
+// and not too late, if there's room. Read the clock again for each call, so that the time spent
+// sending one request counts toward the next one's lateness.
+pub fn Pacer.try_start(edit self, now: Duration) -> Decision fails Misuse {
   claim never panics
   claim terminates
   claim if now < old @latest { fails :clock_went_back } else { succeeds }
   claim if fails { identical(self, old self) } else { @latest == now }
+  claim if succeeds { result.accounts_for(old @counts, @counts) }
 
   // No try is wasted. If there's room, and any arrival could still start, then one does.
   claim every number: Int {
-    if succeeds and (old self).could_start(number, now) { result is :start(_) }
+    if succeeds and (old self).could_start(number, now) { result.action is :start(_) }
   }
-
-  // A caller with nothing to send is let go, so that it can see to its responses.
-  claim if succeeds and result is not :start(_) { result is :wait(_) | :done }
 
   // A request starts on time, and only if there's room for it.
-  claim if succeeds and result is :start(request) {
-    request.number == next
+  claim if succeeds and result.action is :start(request) {
+    (old self).could_start(request.number, now)
       and request.started == now
-      and @curve.due_time(next) == request.due
-      and request.due <= now
-      and now - request.due <= @limits.tolerance
-      and @counts.started == before.started + 1
-      and @counts.total() == next
-      and @counts.late == before.late
+      and @curve.due_time(request.number) == request.due
       and @in_flight.size == old @in_flight.size + 1
-      and @in_flight.get(next) == request
-  }
-
-  claim every other: Int {
-    other == next or @in_flight.get(other) == (old @in_flight).get(other)
-  }
-
-  claim if succeeds and result is not :start(_) {
-    @counts.started == before.started and identical(@in_flight, old @in_flight)
-  }
-
-  // Missed arrivals are counted under their reason, which is true of every one of them.
-  claim if succeeds and result is :missed(miss) {
-    miss.first == next
-      and miss.first <= miss.last
-      and miss.last == @counts.total()
-      and match miss.reason {
-        :late => @counts.at_limit == before.at_limit
-        :at_limit => @counts.late == before.late and @in_flight.size == @limits.max_in_flight
+      and @in_flight.get(request.number) == request
+      and every other: Int {
+        other == request.number or @in_flight.get(other) == (old @in_flight).get(other)
       }
   }
 
-  claim if succeeds and result is :missed(miss) {
-    every number in miss.first..=miss.last {
-      @curve.due_time(number) is some(due)
-        and due <= now
-        and (miss.reason == :late) == (now - due > @limits.tolerance)
+  // The reason for a miss is true of every arrival in it.
+  claim every number: Int {
+    if succeeds and includes(result.late, number) {
+      @curve.due_time(number) is some(due) and now - due > @limits.tolerance
     }
   }
 
-  // Nothing queues. A miss takes all that are late, or at the limit all that are due.
-  claim if succeeds and result is :missed(miss) {
-    match miss.reason {
-      :late => not (@next_due is some(due) and now - due > @limits.tolerance)
-      :at_limit => not (@next_due is some(due) and due <= now)
+  claim every number: Int {
+    if succeeds and includes(result.at_limit, number) {
+      @is_on_time(number, now) and old @in_flight.size == @limits.max_in_flight
     }
   }
 
-  // The caller is only let go when every arrival that has come due is counted.
-  claim if succeeds and result is :wait(_) | :done {
-    @counts == before and @counts.total() == @curve.arrivals_by(now)
+  // Nothing queues. A caller with nothing to send is let go, with all that have come due counted.
+  claim if succeeds and result.action is not :start(_) {
+    @counts.total() == @curve.arrivals_by(now) and identical(@in_flight, old @in_flight)
   }
 
-  claim if succeeds and result is :wait(until) { until > now and @curve.due_time(next) == until }
-  claim if succeeds and result is :done { @counts.total() == @curve.arrivals() }
+  claim if succeeds and result.action is :wait(until) { until > now and @next_due == until }
+  claim if succeeds and result.action is :done { @counts.total() == @curve.arrivals() }
 
   if now < @latest { fail :clock_went_back }
-  number = @counts.total() + 1
   proof curves.arrivals_never_fall(@curve, @latest, now)
-  proof curves.due_times_match_arrivals(@curve, number, now)
   @latest = now
-  due = @next_due else return :done
-  if now < due { return :wait(due) }
 
-  // All that are late are missed together, so a long stall takes no longer to count than a short
-  // one.
   late_by = now - @limits.tolerance - 1us
-  proof curves.arrivals_never_fall(@curve, late_by, now)
-  prove every later in number..=@curve.arrivals_by(now) {
-    @curve.due_time(later) is some(its_due)
-      and due <= its_due <= now
-      and (its_due <= late_by) == (later <= @curve.arrivals_by(late_by))
+  prove every number in 1..=curves.max_arrivals + 1 {
+    (number <= @curve.arrivals_by(now)) == (@curve.due_time(number) is some(due) and due <= now)
+      and (number <= @curve.arrivals_by(late_by))
+        == (@curve.due_time(number) is some(due) and due <= late_by)
   } by {
-    curves.due_times_match_arrivals(@curve, later, now)
-    curves.due_times_match_arrivals(@curve, later, late_by)
-    curves.due_times_match_arrivals(@curve, later, due - 1us)
+    curves.due_times_match_arrivals(@curve, number, now)
+    curves.due_times_match_arrivals(@curve, number, late_by)
   }
 
-  decision: Decision = if due <= late_by {
-    last = @curve.arrivals_by(late_by)
-    @counts.late += last - number + 1
-    :missed(Miss { first: number, last, reason: :late })
-  } else if @in_flight.size >= @limits.max_in_flight {
-    // None is left to wait for a place, or a slow response would delay it.
-    last = @curve.arrivals_by(now)
-    @counts.at_limit += last - number + 1
-    :missed(Miss { first: number, last, reason: :at_limit })
-  } else {
-    request = Request { number, due, started: now }
-    @in_flight[number] = request
-    @counts.started += 1
-    :start(request)
+  late = @miss_all_due_by(late_by, :late)
+
+  // None is left to wait for a place, or a slow response would delay it.
+  is_full = @in_flight.size >= @limits.max_in_flight
+  at_limit = if is_full { @miss_all_due_by(now, :at_limit) } else { none }
+
+  due = @next_due else return Decision { action: :done, late, at_limit }
+  if now < due { return Decision { action: :wait(due), late, at_limit } }
+
+  request = Request { number: @counts.total() + 1, due, started: now }
+  @in_flight[request.number] = request
+  @counts.started += 1
+  @next_due = @curve.due_time(request.number + 1)
+  Decision { action: :start(request), late, at_limit }
+}
+
+// They're missed together, so a long stall takes no longer to count than a short one.
+fn Pacer.miss_all_due_by(edit self, time: Duration, reason: Reason) -> Miss? {
+  require time <= @latest
+
+  first = @counts.total() + 1
+  proof curves.due_times_match_arrivals(@curve, first, time)
+  proof curves.arrivals_never_fall(@curve, time, @latest)
+  if time < (try @next_due) { return none }
+  last = @curve.arrivals_by(time)
+  match reason {
+    :late => @counts.late += last - first + 1
+    :at_limit => @counts.at_limit += last - first + 1
   }
 
-  @next_due = @curve.due_time(@counts.total() + 1)
-  proof curves.due_times_match_arrivals(@curve, @counts.total() + 1, now)
-  decision
+  @next_due = @curve.due_time(last + 1)
+  Miss { first, last }
 }
 
 // Reports that a request ended at `time`, however it ended, which frees its place. Returns how long

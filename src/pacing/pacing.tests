@@ -5,34 +5,41 @@ fn pacer_for(text: Str, tolerance: Tolerance, max_in_flight: MaxInFlight) -> Pac
 }
 
 fn start(number: Int, due: Duration, started: Duration) -> Decision {
-  :start(Request { number, due, started })
+  Decision { action: :start(Request { number, due, started }) }
 }
 
-fn missed(first: Int, last: Int, reason: Reason) -> Decision {
-  :missed(Miss { first, last, reason })
+fn wait(until: Duration) -> Decision { Decision { action: :wait(until) } }
+
+const done = Decision { action: :done }
+
+fn Decision.with_late(self, first: Int, last: Int) -> Decision {
+  Decision { ..self, late: Miss { first, last } }
+}
+
+fn Decision.with_at_limit(self, first: Int, last: Int) -> Decision {
+  Decision { ..self, at_limit: Miss { first, last } }
 }
 
 test "requests start on schedule, though none has been answered" {
   var pacer = pacer_for("steady 2 for 1s", 0s, 10)
-  expect pacer.try_start(0s) == :wait(250ms)
+  expect pacer.try_start(0s) == wait(250ms)
   expect pacer.try_start(250ms) == start(1, 250ms, 250ms)
-  expect pacer.try_start(250ms) == :wait(750ms)
+  expect pacer.try_start(250ms) == wait(750ms)
   expect pacer.try_start(750ms) == start(2, 750ms, 750ms)
-  expect pacer.try_start(750ms) == :done
+  expect pacer.try_start(750ms) == done
   expect pacer.counts == Counts { started: 2 } and pacer.in_flight.size == 2
 }
 
 test "a start may be as late as the tolerance, and no later" {
   var pacer = pacer_for("steady 2 for 1s", 10ms, 10)
   expect pacer.try_start(260ms) == start(1, 250ms, 260ms)
-  expect pacer.try_start(760ms + 1us) == missed(2, 2, :late)
+  expect pacer.try_start(760ms + 1us) == done.with_late(2, 2)
 }
 
 test "a stall isn't made up for by a burst" {
   var pacer = pacer_for("steady 10 for 10s", 100ms, 100)
-  expect pacer.try_start(5s) == missed(1, 49, :late)
-  expect pacer.try_start(5s) == start(50, 4.95s, 5s)
-  expect pacer.try_start(5s) == :wait(5.05s)
+  expect pacer.try_start(5s) == start(50, 4.95s, 5s).with_late(1, 49)
+  expect pacer.try_start(5s) == wait(5.05s)
 }
 
 test "a caller that tries as often as arrivals come goes on sending after a stall" {
@@ -45,23 +52,22 @@ test "a caller that tries as often as arrivals come goes on sending after a stal
 test "an arrival at the limit doesn't get a place that's freed later" {
   var pacer = pacer_for("steady 10 for 1s", 1s, 1)
   expect pacer.try_start(50ms) == start(1, 50ms, 50ms)
-  expect pacer.try_start(300ms) == missed(2, 3, :at_limit)
+  expect pacer.try_start(300ms) == wait(350ms).with_at_limit(2, 3)
   pacer.finish(1, 300ms)
-  expect pacer.try_start(300ms) == :wait(350ms)
+  expect pacer.try_start(300ms) == wait(350ms)
   expect pacer.try_start(350ms) == start(4, 350ms, 350ms)
 }
 
 test "an arrival that's both late and at the limit is late" {
   var pacer = pacer_for("steady 10 for 1s", 100ms, 1)
   _ = pacer.try_start(50ms)
-  expect pacer.try_start(300ms) == missed(2, 2, :late)
-  expect pacer.try_start(300ms) == missed(3, 3, :at_limit)
+  expect pacer.try_start(300ms) == wait(350ms).with_late(2, 2).with_at_limit(3, 3)
 }
 
 test "a finish may be reported after a later try, and only then frees its place" {
   var pacer = pacer_for("steady 10 for 1s", 10ms, 1)
   _ = pacer.try_start(50ms)
-  expect pacer.try_start(150ms) == missed(2, 2, :at_limit)
+  expect pacer.try_start(150ms) == wait(250ms).with_at_limit(2, 2)
   expect pacer.finish(1, 100ms) == 50ms
   expect pacer.try_start(250ms) == start(3, 250ms, 250ms)
 }
@@ -69,7 +75,7 @@ test "a finish may be reported after a later try, and only then frees its place"
 test "the pacer is done at the last arrival, though a pause follows" {
   var pacer = pacer_for("steady 1 for 1s, pause for 1h", 0s, 1)
   _ = pacer.try_start(500ms)
-  expect pacer.try_start(500ms) == :done
+  expect pacer.try_start(500ms) == done
 }
 
 test "a visitor's wait includes the time by which the start was late" {
@@ -91,8 +97,8 @@ test "a caller's mistakes are refused" {
 
 test "sleeping through the largest curve is counted in one call" {
   var pacer = pacer_for("steady 1000000000 for 100y", 0s, 1)
-  expect pacer.try_start(9_000_000h) == missed(1, 3_153_600_000_000_000_000, :late)
-  expect pacer.try_start(9_000_000h) == :done
+  expect pacer.try_start(9_000_000h) == done.with_late(1, 3_153_600_000_000_000_000)
+  expect pacer.try_start(9_000_000h) == done
 }
 
 const end_of_time = Int.max_value() * 1us  // This is clamped to the largest Duration.
@@ -100,7 +106,7 @@ const end_of_time = Int.max_value() * 1us  // This is clamped to the largest Dur
 test "the widest limits and the furthest times are handled exactly" {
   var pacer = pacer_for("steady 1000000000 for 100y", end_of_time, Int.max_value())
   expect pacer.try_start(-end_of_time) fails :clock_went_back
-  expect pacer.try_start(0s) == :wait(1us)
+  expect pacer.try_start(0s) == wait(1us)
   expect pacer.try_start(end_of_time) == start(1, 1us, end_of_time)
   expect pacer.finish(each(Int.min_value(), 0, Int.max_value()), end_of_time) fails :not_in_flight
   expect pacer.finish(1, -end_of_time) fails :clock_went_back
@@ -110,8 +116,8 @@ test "the widest limits and the furthest times are handled exactly" {
 test "all of the largest curve can be missed at the limit" {
   var pacer = pacer_for("steady 1000000000 for 100y", end_of_time, 1)
   _ = pacer.try_start(1us)
-  expect pacer.try_start(end_of_time) == missed(2, curves.max_arrivals, :at_limit)
-  expect pacer.try_start(end_of_time) == :done
+  expect pacer.try_start(end_of_time) == done.with_at_limit(2, curves.max_arrivals)
+  expect pacer.try_start(end_of_time) == done
   expect pacer.counts.total() == 3_153_600_000_000_000_000
 }
 
@@ -129,7 +135,7 @@ test "matches a model that looks at every arrival" (steps: [Step], tolerance_ms:
       :pass(ms) => now += Int(ms) * 1ms
       :finish_oldest => if not running.is_empty() { pacer.finish(running.remove(0), now) }
       :poll => {
-        while pacer.try_start(now) is :start(_) | :missed(_) {}
+        while pacer.try_start(now).action is :start(_) {}
         while waiting.first() is some(due) and due <= now {
           if now - due > tolerance {
             counts.late += 1

@@ -61,8 +61,11 @@ pub fn make_calls(curve: Curve, limits: Limits, calls: [Call]) -> (Pacer, Told) 
     }
 
     match call {
-      :try_start(now) => match (pacer.try_start(now) catch _ { continue }) {
-        :start(request) => {
+      :try_start(now) => {
+        decision = pacer.try_start(now) catch _ { continue }
+        if decision.late is some(miss) { told.misses.push(miss) }
+        if decision.at_limit is some(miss) { told.misses.push(miss) }
+        if decision.action is :start(request) {
           prove every time: Duration {
             (request.number <= curve.arrivals_by(time)) == (request.due <= time)
           } by {
@@ -71,8 +74,6 @@ pub fn make_calls(curve: Curve, limits: Limits, calls: [Call]) -> (Pacer, Told) 
 
           told.starts.push(request)
         }
-        :missed(miss) => told.misses.push(miss)
-        :wait(_) | :done => {}
       }
       :finish(number, time) => {
         pacer.finish(number, time) catch _ { continue }

@@ -16,7 +16,7 @@ test "a run goes on after a call that's refused" {
       Request { number: 1, due: 50ms, started: 50ms },
       Request { number: 5, due: 450ms, started: 450ms },
     ],
-    misses: [Miss { first: 2, last: 4, reason: :late }],
+    misses: [Miss { first: 2, last: 4 }],
     finishes: [1],
   }
 }
