@@ -37,7 +37,7 @@ fn next_request(began: MonotonicTime) -> tasks.Next<Request> {
   }
 }
 
-fn load_test(take pacer: Pacer, send: concurrent fn(Request)) -> Counts {
+pub fn load_test(take pacer: Pacer, send: concurrent fn(Request)) -> Counts {
   began = Clock.monotonic()
   with Pace = Run { pacer } {
     // The pool has no limit of its own, which would make arrivals wait for responses.
