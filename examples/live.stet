@@ -27,6 +27,9 @@ fn report_finish(number: Int, began: MonotonicTime) {
 }
 
 fn next_request(began: MonotonicTime) -> tasks.Next<Request> {
+  // It only waits by Timer, since the waits in `tasks` may be put off to share a wakeup.
+  claim never uses tasks
+
   loop {
     now = Clock.monotonic() - began
     match Pace.try_start(now).action {

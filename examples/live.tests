@@ -90,3 +90,24 @@ test "responses still free their places when a try takes as long as the gap betw
     expect counts == Counts { started: 20, at_limit: 980 }
   }
 }
+
+// Each sleep ends late by a part of its length. On Linux that's a thousandth, or five under `nice`.
+type Thousandths = Int where 0 <= it <= 5
+type Oversleeper { extra: Thousandths }
+
+Oversleeper is Timer {
+  forward block_core
+
+  fn sleep(self, time: Duration) -> Timer.sleep { Timer.sleep(time + time * @extra / 1000) }
+}
+
+type Seconds = Int where 1 <= it <= 99 * 365 * 86_400
+
+test "an idle generator is on time after any pause" (pause: Seconds, extra: Thousandths) {
+  sim.set_max_delay(0s)
+  curve = notation.parse("pause for {pause}s, steady 0.1 for 30s, steady 100 for 100ms")
+  with Timer = Oversleeper { extra } {
+    counts = load_test(Pacer.new(curve, Limits { tolerance: 2ms, max_in_flight: 1 }), _ => {})
+    expect counts == Counts { started: 13 }
+  }
+}
