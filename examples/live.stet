@@ -26,6 +26,10 @@ fn report_finish(number: Int, began: MonotonicTime) {
   Pace.finish(number, Clock.monotonic() - began)
 }
 
+// How long to sleep before the next try. The system may add a small part of a sleep's length, so it
+// wakes a little early. A sleep that's as long as `forever` would never end.
+fn nap_within(time_left: Duration) -> Duration { min(time_left - time_left / 100, forever / 2) }
+
 fn next_request(began: MonotonicTime) -> tasks.Next<Request> {
   // It only waits by Timer, since the waits in `tasks` may be put off to share a wakeup.
   claim never uses tasks
@@ -34,7 +38,7 @@ fn next_request(began: MonotonicTime) -> tasks.Next<Request> {
     now = Clock.monotonic() - began
     match Pace.try_start(now).action {
       :start(request) => return :ok(request)
-      :wait(until) => if tasks.sleep(until - now) is not :woke { return :done }
+      :wait(until) => if Timer.sleep(nap_within(until - now)) is not :woke { return :done }
       :done => return :done
     }
   }

@@ -101,13 +101,25 @@ Oversleeper is Timer {
   fn sleep(self, time: Duration) -> Timer.sleep { Timer.sleep(time + time * @extra / 1000) }
 }
 
+fn counts_after_pause(pause: Str, extra: Thousandths) -> Counts {
+  sim.set_max_delay(0s)
+  curve = notation.parse("pause for {pause}, steady 0.1 for 30s, steady 100 for 100ms")
+  with Timer = Oversleeper { extra } {
+    load_test(Pacer.new(curve, Limits { tolerance: 2ms, max_in_flight: 1 }), _ => {})
+  }
+}
+
 type Seconds = Int where 1 <= it <= 99 * 365 * 86_400
 
 test "an idle generator is on time after any pause" (pause: Seconds, extra: Thousandths) {
-  sim.set_max_delay(0s)
-  curve = notation.parse("pause for {pause}s, steady 0.1 for 30s, steady 100 for 100ms")
-  with Timer = Oversleeper { extra } {
-    counts = load_test(Pacer.new(curve, Limits { tolerance: 2ms, max_in_flight: 1 }), _ => {})
-    expect counts == Counts { started: 13 }
-  }
+  expect counts_after_pause("{pause}s", extra) == Counts { started: 13 }
+}
+
+test "a pause may be longer than `forever`" {
+  expect counts_after_pause(each("1005075627s", "99y"), 5) == Counts { started: 13 }
+}
+
+test "a run ends at its caller's deadline" {
+  pacer = Pacer.new(notation.parse("steady 20 for 1m"), Limits { tolerance: 2ms, max_in_flight: 1 })
+  expect tasks.within(1s, () => load_test(pacer, _ => {})) == :cut_short(Counts { started: 20 })
 }
