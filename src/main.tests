@@ -94,6 +94,14 @@ test "a summary that can't be written ends the command with 3" with scenarios {
   })
 }
 
+test "a range with three dots is refused" with scenarios {
+  option = each("--stall", "--slowdown", "--response", "--slow-response")
+  advice = "must be a time from 0s to 100 years, or a rising range such as 20ms..80ms (see --help)"
+  with_tool(() => {
+    expect run_command("'steady 10 for 10s' {option} 0s...5s") == refusal("{option} {advice}")
+  })
+}
+
 test "a bad curve or option is refused" with scenarios {
   with_tool(() => {
     expect run_command("''") == refusal("the curve has no stretches")
