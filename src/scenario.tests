@@ -6,6 +6,16 @@ test "a span is one time or a range" {
 
 test "a span reads back as it was written" (span: Span) { expect Span.read(span.text()) == span }
 
+test "extra dots between two times never give another range" (low: u8, high: u8) {
+  dots = each(2..6)
+  (low_name, low_unit) = each(("us", 1us), ("ms", 1ms), ("s", 1s), ("m", 1m))
+  (high_name, high_unit) = each(("us", 1us), ("ms", 1ms), ("s", 1s), ("m", 1m))
+  from = Int(low) * low_unit
+  to = Int(high) * high_unit
+  expected: Span? = if dots == 2 and from <= to { Span { low: from, high: to } } else { none }
+  expect Span.read("{low}{low_name}{".".repeat(dots)}{high}{high_name}") == expected
+}
+
 test "a response time is in its range" (response: Span, seed: Int, number: Int) {
   expect response.low <= Scenario { response, seed }.response_time(number, 0s) <= response.high
 }
