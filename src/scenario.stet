@@ -18,6 +18,8 @@ pub Span is FromText {
   misfit = "must be a time from 0s to 100 years, or a rising range such as 20ms..80ms"
 
   fn read(text: Str) -> Span? {
+    // In `0s...5s`, the third dot would be read as a decimal point.
+    if text.contains("...") { return none }
     (first, second) = text.cut_text("..")
     low = try time.parse_duration(first)
     high = try time.parse_duration(second else first)
