@@ -35,8 +35,10 @@ longest wait      2s
 last response at  1m10.039793s
 END
 
-# Standard output is closed, so the summary is lost.
-code=0
-"$PROGRAM" 'steady 1 for 1s' >&- 2> out || code=$?
-[ "$code" = 3 ] || { echo "expected exit code 3, but got $code"; exit 1; }
-expect_line 'pacer: output was lost: .*'
+# Standard output is closed, so the summary or the help is lost.
+for argument in 'steady 1 for 1s' --help; do
+  code=0
+  "$PROGRAM" "$argument" >&- 2> out || code=$?
+  [ "$code" = 3 ] || { echo "$argument: expected exit code 3, but got $code"; exit 1; }
+  expect_line 'pacer: output was lost: .*'
+done
