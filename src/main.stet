@@ -30,7 +30,11 @@ Options is cli.Cli {
 }
 
 fn main() -> u8 {
-  options = cli.read<Options>("pacer") catch e { return cli.report(e) }
+  options = cli.read<Options>("pacer", prints_help: false) catch e {
+    if e.reason is not :help { return cli.report(e) }
+    return print(e.help.map(line => "{line.unquoted()}\n").join(""))
+  }
+
   curve = notation.parse(options.curve) catch problem {
     return io.report(2, "pacer: {system.unquoted_line(problem.text())}")
   }
@@ -45,9 +49,11 @@ fn main() -> u8 {
   }
 
   (summary, breakdown) = simulation.run(curve, limits, scenario)
-  io.write_stdout(report.text(curve, summary, breakdown)) catch e {
-    return io.report(3, "pacer: output was lost: {e}")
-  }
+  print(report.text(curve, summary, breakdown))
+}
 
+// Returns the exit code.
+fn print(output: Str) -> u8 {
+  io.write_stdout(output) catch e { return io.report(3, "pacer: output was lost: {e}") }
   0
 }
