@@ -16,6 +16,8 @@ spec fn Told.mentions(self, number: Int) -> Int {
     + @misses.count(miss => miss.first <= number <= miss.last)
 }
 
+spec fn Told.missed(self) -> Int { @misses.sum(miss => miss.last - miss.first + 1) }
+
 spec fn Told.starts_between(self, from: Duration, until: Duration) -> Int {
   @starts.count(request => from <= request.started <= until)
 }
@@ -30,7 +32,7 @@ pub fn make_calls(curve: Curve, limits: Limits, calls: [Call]) -> (Pacer, Told) 
     told_so_far.mentions(number) == if 1 <= number <= counts.total() { 1 } else { 0 }
   }
 
-  claim counts.started == told_so_far.starts.size
+  claim counts.started == told_so_far.starts.size and counts.missed() == told_so_far.missed()
 
   // The site never has more requests open than the limit.
   claim told_so_far.starts.size - told_so_far.finishes.size <= limits.max_in_flight
@@ -50,7 +52,7 @@ pub fn make_calls(curve: Curve, limits: Limits, calls: [Call]) -> (Pacer, Told) 
       told.mentions(number) == if 1 <= number <= pacer.counts.total() { 1 } else { 0 }
     }
 
-    invariant pacer.counts.started == told.starts.size
+    invariant pacer.counts.started == told.starts.size and pacer.counts.missed() == told.missed()
     invariant told.starts.size - told.finishes.size == pacer.in_flight.size
     invariant every from: Duration, until: Duration {
       told.starts_between(from, until) <= max(
