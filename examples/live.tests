@@ -57,6 +57,18 @@ test "each request is sent at its time, and its response frees its place" {
   expect counts == Counts { started: 20, at_limit: 40 }
 }
 
+test "a request that holds the core makes the next ones late, and no burst follows" {
+  // The core is held from 25ms to 525ms, when arrival 11 is due.
+  limits = Limits { tolerance: 5ms, max_in_flight: 100 }
+  began = Clock.monotonic()
+  counts = load_test(Pacer.new(notation.parse("steady 20 for 1s"), limits), request => {
+    expect Clock.monotonic() - began <= request.due + 5ms
+    if request.number == 1 { Timer.block_core(500ms) }
+  })
+
+  expect counts == Counts { started: 11, late: 9 }
+}
+
 test "a request that panics frees its place" {
   sim.allow_panics(1)
   limits = Limits { tolerance: 2ms, max_in_flight: 1 }

@@ -59,6 +59,11 @@ test "--tolerance says how late a request may start" with scenarios {
   })
 }
 
+test "each --stall freezes the generator" with scenarios {
+  command = "'steady 10 for 1s' --stall 600ms..900ms --stall 0s..200ms"
+  with_tool(() => { expect figures(run_command(command), "total") == "10 5 5 0" })
+}
+
 test "each --slowdown slows the requests that start in it, by --slow-response" with scenarios {
   // The requests at 250ms and 750ms are slow, and the other eight take 50ms.
   command = "'steady 10 for 1s' --slowdown 250ms..350ms --slowdown 700ms..800ms"
@@ -78,9 +83,10 @@ test "options that are left out have the defaults that the help gives" with scen
   with_tool(() => {
     expect run_command(command) == run_command("{command} {defaults}")
     expect run_command(varied) == run_command("{varied} --seed 1")
-    help = run_command("--help").stdout
+    help = run_command("--help")
+    expect help.exit_code == 0 and help.stdout.starts_with("usage: pacer [options] CURVE\n")
     for default in ["10ms", "100", "50ms", "2s", "1"] {
-      expect help.contains("({default} by default)")
+      expect help.stdout.contains("({default} by default)")
     }
   })
 }
