@@ -176,6 +176,8 @@ pub fn Pacer.try_start(edit self, now: Duration) -> Decision fails Misuse {
   is_full = @in_flight.size >= @limits.max_in_flight
   at_limit = if is_full { @miss_all_due_by(now, :at_limit) } else { none }
 
+  // The count never passes the curve's total, so if nothing is left to come, the two are equal.
+  proof curves.due_times_match_arrivals(@curve, @counts.total() + 1, now)
   due = @next_due else return Decision { action: :done, late, at_limit }
   if now < due { return Decision { action: :wait(due), late, at_limit } }
 
