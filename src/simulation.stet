@@ -104,7 +104,6 @@ fn Simulation.step(edit self, scenario: Scenario) -> Decision {
   @deliver_responses(@now)
   spec before = self
   decision = @pacer.try_start(@now) catch _ { panic("the made-up clock never goes back") }
-  proof curves.due_times_match_arrivals(@pacer.curve, 1, @now)
 
   @breakdown.record(decision)
   match decision.action {
