@@ -72,6 +72,13 @@ test "a finish may be reported after a later try, and only then frees its place"
   expect pacer.try_start(250ms) == start(3, 250ms, 250ms)
 }
 
+test "a try may be earlier than a finish that's already reported, and gets its place" {
+  var pacer = pacer_for("steady 10 for 1s", 10ms, 1)
+  _ = pacer.try_start(50ms)
+  pacer.finish(1, 151ms)
+  expect pacer.try_start(150ms) == start(2, 150ms, 150ms)
+}
+
 test "the pacer is done at the last arrival, though a pause follows" {
   var pacer = pacer_for("steady 1 for 1s, pause for 1h", 0s, 1)
   _ = pacer.try_start(500ms)
