@@ -122,8 +122,16 @@ fn counts_after_pause(pause: Str, extra: Thousandths) -> Counts {
 }
 
 type Seconds = Int where 1 <= it <= 99 * 365 * 86_400
+type Halvings = Int where 0 <= it <= 31
 
-test "an idle generator is on time after any pause" (pause: Seconds, extra: Thousandths) {
+// Halving spreads the pauses over every scale. It also saves simulated time, since the test runner
+// overflows once a test's runs add up to about a million years, as they may with `--for`.
+test "an idle generator is on time after any pause" (
+  longest: Seconds,
+  halvings: Halvings,
+  extra: Thousandths,
+) {
+  pause = max(1, longest >> halvings)
   expect counts_after_pause("{pause}s", extra) == Counts { started: 13 }
 }
 
