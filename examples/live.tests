@@ -143,3 +143,18 @@ test "a run ends at its caller's deadline" {
   pacer = Pacer.new(notation.parse("steady 20 for 1m"), Limits { tolerance: 2ms, max_in_flight: 1 })
   expect tasks.within(1s, () => load_test(pacer, _ => {})) == :cut_short(Counts { started: 20 })
 }
+
+fn counts_by_deadline(send: concurrent fn(Request)) -> Counts {
+  sim.set_max_delay(0s)
+  limits = Limits { tolerance: 20ms, max_in_flight: 100 }
+  pacer = Pacer.new(notation.parse("steady 20 for 1m"), limits)
+  :cut_short(counts) =
+    tasks.within(1s, () => load_test(pacer, send)) else panic("it ran to its end")
+  counts
+}
+
+test "a generator that's frozen past its deadline counts what came due meanwhile" {
+  // The core is held from 225ms to 2.225s, when arrival 45 is due.
+  counts = counts_by_deadline(request => if request.number == 5 { Timer.block_core(2s) })
+  expect counts.started == 5 and counts.missed() == 40
+}
