@@ -1,4 +1,5 @@
 import sim
+import ../src/pacing/curve { Curve }
 
 shared port Site = Visitors { enter, leave, peak, served }
 
@@ -157,4 +158,66 @@ test "a generator that's frozen past its deadline counts what came due meanwhile
   // The core is held from 225ms to 2.225s, when arrival 45 is due.
   counts = counts_by_deadline(request => if request.number == 5 { Timer.block_core(2s) })
   expect counts.started == 5 and counts.missed() == 40
+}
+
+// Times are multiples of 5ms, so that events often fall on the same moment.
+type Ticks = Int where 0 <= it <= 60
+type Few = Int where 1 <= it <= 8
+type Ending = deadline | cancel
+
+// A request holds the core, either as it's sent or after a wait.
+data Freeze { request: Few, after: Ticks?, length: Ticks }
+
+data EarlyEnd {
+  ending: Ending,
+  ends: Ticks,
+  hundreds_a_second: Few,
+  tolerance: Ticks,
+  max_in_flight: Few,
+  response: Ticks,
+  can_cut_short: Bool,
+  freeze: Freeze?,
+}
+
+fn EarlyEnd.send(self, request: Request) {
+  if @freeze is some(freeze) and freeze.request == request.number {
+    if freeze.after is some(ticks) { _ = tasks.sleep(ticks * 5ms) }
+    if not tasks.is_canceled() { Timer.block_core(freeze.length * 5ms) }
+  }
+
+  if @can_cut_short {
+    _ = tasks.sleep(@response * 5ms)
+  } else {
+    _ = tasks.uncanceled(1h, () => tasks.sleep(@response * 5ms))
+  }
+}
+
+// Also gives the time at which a bystander noticed the end.
+fn EarlyEnd.run(self, curve: Curve) -> (Counts, Duration) {
+  limits = Limits { tolerance: @tolerance * 5ms, max_in_flight: @max_in_flight }
+  began = Clock.monotonic()
+  tasks.all(
+    () => load_test(Pacer.new(curve, limits), request => {
+      expect not tasks.is_canceled()
+      Site.enter(request.number)
+      @send(request)
+      Site.leave()
+    }),
+    () => {
+      _ = tasks.sleep(forever)
+      Clock.monotonic() - began
+    },
+  )
+}
+
+test "however a run ends, it counts just the arrivals that were due by then" (plan: EarlyEnd)
+    with Site = Visitors {} {
+  sim.set_max_delay(0s)
+  curve = notation.parse("steady {plan.hundreds_a_second * 100} for 400ms")
+  (counts, ended) = match plan.ending {
+    :deadline => tasks.limit_waits(plan.ends * 5ms, () => plan.run(curve))
+    :cancel => tasks.cancel_when(() => plan.run(curve), () => { _ = tasks.sleep(plan.ends * 5ms) })
+  }
+
+  expect counts.total() == curve.arrivals_by(ended) and counts.started == Site.served()
 }
