@@ -33,6 +33,7 @@ spec fn column(rows: [Row], missed: Reason?) -> Int {
     none => rows.sum(row => row.counts.started)
     some(:late) => rows.sum(row => row.counts.late)
     some(:at_limit) => rows.sum(row => row.counts.at_limit)
+    some(:stopped) => rows.sum(row => row.counts.stopped)
   }
 }
 
@@ -41,6 +42,7 @@ pub spec fn Breakdown.adds_up_to(self, total: Counts) -> Bool {
     and column(@rows, none) == total.started
     and column(@rows, :late) == total.late
     and column(@rows, :at_limit) == total.at_limit
+    and column(@rows, :stopped) == total.stopped
 }
 
 // There's a row for each stretch, with the arrivals that are due after it begins and by its end.
@@ -119,6 +121,7 @@ fn Breakdown.count(edit self, first: Int, last: Int, missed: Reason?) {
       none => row.counts.started += count
       some(:late) => row.counts.late += count
       some(:at_limit) => row.counts.at_limit += count
+      some(:stopped) => row.counts.stopped += count
     }
 
     @recorded += count

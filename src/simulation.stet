@@ -29,6 +29,7 @@ type Simulation {
 }
   claim @breakdown.follows(@pacer.curve) and @breakdown.adds_up_to(@pacer.counts)
   claim @pacer.latest <= @now
+  claim not @pacer.is_stopped and @pacer.counts.stopped == 0
   claim answer_each_once(@responses.items(), @pacer.in_flight)
   claim @pacer.in_flight.size <= @summary.peak_in_flight <= @pacer.limits.max_in_flight
   claim total_wait_fits(@summary, @pacer)
@@ -66,6 +67,10 @@ pub fn run(curve: Curve, limits: Limits, scenario: Scenario) -> (Summary, Breakd
   claim result.0.counts.total() == curve.arrivals()
   claim result.1.follows(curve) and result.1.adds_up_to(result.0.counts)
   claim every row in result.1.rows { row.counts.total() == row.scheduled }
+
+  // It never stops early, so the summary needs no column for that reason.
+  claim result.0.counts.stopped == 0 and every row in result.1.rows { row.counts.stopped == 0 }
+
   claim result.0.peak_in_flight <= limits.max_in_flight
   claim never panics
   claim terminates
@@ -83,6 +88,12 @@ pub fn run(curve: Curve, limits: Limits, scenario: Scenario) -> (Summary, Breakd
 
   // Every request that was started has been answered.
   prove simulation.pacer.in_flight.is_empty()
+
+  spec rows = simulation.breakdown.rows
+  prove every i in 0..rows.size { rows[i].counts.stopped == 0 } by {
+    sum_without(rows, i, row => row.counts.stopped)
+  }
+
   (Summary { ..simulation.summary, counts: simulation.pacer.counts }, simulation.breakdown)
 }
 

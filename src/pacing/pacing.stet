@@ -16,7 +16,7 @@ pub data Limits { tolerance: Tolerance, max_in_flight: MaxInFlight }
 
 pub data Request { number: Int, due: Duration, started: Duration }
 
-pub type Reason = late | at_limit
+pub type Reason = late | at_limit | stopped
 
 // The arrivals numbered from `first` to `last`, including both, will never be started.
 pub data Miss { first: Int, last: Int }
@@ -28,7 +28,7 @@ pub spec fn includes(missed: Miss?, number: Int) -> Bool {
 pub type Action =
   | start(Request)         // Send it now, and call `finish` when it ends.
   | wait(until: Duration)  // Nothing is due before then.
-  | done                   // Every arrival is counted, though some may still be in flight.
+  | done                   // Nothing is left to start, though some may still be in flight.
 
 // What to do now, and which arrivals this try missed for each reason. A miss never takes an
 // action's place, since a caller that had fallen behind would find a new miss on every try.
@@ -40,10 +40,22 @@ spec fn Decision.accounts_for(self, before: Counts, after: Counts) -> Bool {
   last_missed = last_late + (after.at_limit - before.at_limit)
   spans(@late, before.total(), last_late)
     and spans(@at_limit, last_late, last_missed)
+    and after.stopped == before.stopped
     and match @action {
       :start(request) => after.started == before.started + 1 and request.number == last_missed + 1
       :wait(_) | :done => after.started == before.started
     }
+}
+
+// Which arrivals a stop missed for each reason.
+pub data Leftovers { late: Miss? = none, stopped: Miss? = none }
+
+spec fn Leftovers.accounts_for(self, before: Counts, after: Counts) -> Bool {
+  last_late = before.total() + (after.late - before.late)
+  spans(@late, before.total(), last_late)
+    and spans(@stopped, last_late, after.total())
+    and after.started == before.started
+    and after.at_limit == before.at_limit
 }
 
 spec fn spans(missed: Miss?, previous: Int, last: Int) -> Bool {
@@ -53,13 +65,17 @@ spec fn spans(missed: Miss?, previous: Int, last: Int) -> Bool {
   }
 }
 
-pub data Counts { started: Int = 0, late: Int = 0, at_limit: Int = 0 }
-  where started >= 0, late >= 0, at_limit >= 0, started + late + at_limit <= curves.max_arrivals
+pub data Counts { started: Int = 0, late: Int = 0, at_limit: Int = 0, stopped: Int = 0 }
+  where started >= 0,
+    late >= 0,
+    at_limit >= 0,
+    stopped >= 0,
+    started + late + at_limit + stopped <= curves.max_arrivals
 
-pub fn Counts.missed(self) -> Int { @late + @at_limit }
+pub fn Counts.missed(self) -> Int { @late + @at_limit + @stopped }
 
 pub fn Counts.total(self) -> Int {
-  claim result == @started + @late + @at_limit
+  claim result == @started + @late + @at_limit + @stopped
 
   @started + @missed()
 }
@@ -79,11 +95,12 @@ pub type Pacer {
   pub readonly limits: Limits,
   pub readonly counts: Counts,
   pub readonly in_flight: Map<Int, Request>,  // by number
-  pub readonly next_due: Duration?,  // when the first arrival that isn't counted yet is due
-  pub readonly latest: Duration,  // the last time that was given to `try_start`
+  pub readonly next_due: Duration?,  // when the next arrival is due, if any is left to count
+  pub readonly latest: Duration,  // the last time that was given to `try_start` or `stop`
+  pub readonly is_stopped: Bool = false,
 }
   claim @counts.total() <= @curve.arrivals_by(@latest) and @latest >= 0s
-  claim @next_due == @curve.due_time(@counts.total() + 1)
+  claim @next_due == if @is_stopped { none } else { @curve.due_time(@counts.total() + 1) }
   claim @in_flight.size <= @limits.max_in_flight
   claim every number, request in @in_flight {
     request.number == number and number <= @counts.total() and 0s < request.due <= request.started
@@ -92,9 +109,15 @@ pub type Pacer {
   // Nothing that happens in a run changes its schedule or its limits.
   claim every method { identical(@curve, old @curve) and @limits == old @limits }
 
+  // A stop is final.
+  claim every method {
+    if old @is_stopped { @is_stopped and @counts == old @counts }
+  }
+
 pub fn Pacer.new(take curve: Curve, limits: Limits) -> Pacer {
   claim identical(result.curve, old curve) and result.limits == limits
   claim result.counts == Counts {} and result.in_flight.is_empty() and result.latest == 0s
+  claim not result.is_stopped
 
   next_due = curve.due_time(1)
   Pacer { curve, limits, counts: Counts {}, in_flight: Map(), next_due, latest: 0s }
@@ -105,7 +128,10 @@ spec fn Pacer.is_on_time(self, number: Int, now: Duration) -> Bool {
 }
 
 spec fn Pacer.could_start(self, number: Int, now: Duration) -> Bool {
-  number > @counts.total() and @is_on_time(number, now) and @in_flight.size < @limits.max_in_flight
+  not @is_stopped
+    and number > @counts.total()
+    and @is_on_time(number, now)
+    and @in_flight.size < @limits.max_in_flight
 }
 
 // Reports that the caller is ready to start a request. It's given the earliest arrival that's due
@@ -117,6 +143,8 @@ pub fn Pacer.try_start(edit self, now: Duration) -> Decision fails Misuse {
   claim if now < old @latest { fails :clock_went_back } else { succeeds }
   claim if fails { identical(self, old self) } else { @latest == now }
   claim if succeeds { result.accounts_for(old @counts, @counts) }
+  claim @is_stopped == old @is_stopped
+  claim if succeeds and @is_stopped { result == Decision { action: :done } }
 
   // No try is wasted. If there's room, and any arrival could still start, then one does.
   claim every number: Int {
@@ -150,27 +178,16 @@ pub fn Pacer.try_start(edit self, now: Duration) -> Decision fails Misuse {
 
   // Nothing queues. A caller with nothing to send is let go, with all that have come due counted.
   claim if succeeds and result.action is not :start(_) {
-    @counts.total() == @curve.arrivals_by(now) and identical(@in_flight, old @in_flight)
+    (@is_stopped or @counts.total() == @curve.arrivals_by(now))
+      and identical(@in_flight, old @in_flight)
   }
 
   claim if succeeds and result.action is :wait(until) { until > now and @next_due == until }
-  claim if succeeds and result.action is :done { @counts.total() == @curve.arrivals() }
-
-  if now < @latest { fail :clock_went_back }
-  proof curves.arrivals_never_fall(@curve, @latest, now)
-  @latest = now
-
-  late_by = now - @limits.tolerance - 1us
-  prove every number in 1..=curves.max_arrivals + 1 {
-    (number <= @curve.arrivals_by(now)) == (@curve.due_time(number) is some(due) and due <= now)
-      and (number <= @curve.arrivals_by(late_by))
-        == (@curve.due_time(number) is some(due) and due <= late_by)
-  } by {
-    curves.due_times_match_arrivals(@curve, number, now)
-    curves.due_times_match_arrivals(@curve, number, late_by)
+  claim if succeeds and result.action is :done {
+    @is_stopped or @counts.total() == @curve.arrivals()
   }
 
-  late = @miss_all_due_by(late_by, :late)
+  late = @advance_to(now)
 
   // None is left to wait for a place, or a slow response would delay it.
   is_full = @in_flight.size >= @limits.max_in_flight
@@ -188,6 +205,63 @@ pub fn Pacer.try_start(edit self, now: Duration) -> Decision fails Misuse {
   Decision { action: :start(request), late, at_limit }
 }
 
+// Ends the run at `now`. Every arrival that's due by then and isn't yet counted is missed, and
+// later ones are never started or XX in flight stay so until their finishes are
+// reported.
+pub fn Pacer.stop(edit self, now: Duration) -> Leftovers fails Misuse {
+  claim never panics
+  claim terminates
+  claim if now < old @latest { fails :clock_went_back } else { succeeds }
+  claim if fails { identical(self, old self) } else { @latest == now and @is_stopped }
+  claim if succeeds { result.accounts_for(old @counts, @counts) }
+  claim identical(@in_flight, old @in_flight)
+
+  // The first stop leaves nothing that's due uncounted, and a later one misses nothing.
+  claim if succeeds {
+    if old @is_stopped {
+      result == Leftovers {}
+    } else {
+      @counts.total() == @curve.arrivals_by(now)
+    }
+  }
+
+  // The reason for a miss is true of every arrival in it.
+  claim every number: Int {
+    if succeeds and includes(result.late, number) {
+      @curve.due_time(number) is some(due) and now - due > @limits.tolerance
+    }
+  }
+
+  claim every number: Int {
+    if succeeds and includes(result.stopped, number) { @is_on_time(number, now) }
+  }
+
+  late = @advance_to(now)
+  stopped = @miss_all_due_by(now, :stopped)
+  @is_stopped = true
+  @next_due = none
+  Leftovers { late, stopped }
+}
+
+// Takes a reading of the clock, and misses the arrivals that are then past the tolerance.
+fn Pacer.advance_to(edit self, now: Duration) -> Miss? fails Misuse {
+  if now < @latest { fail :clock_went_back }
+  proof curves.arrivals_never_fall(@curve, @latest, now)
+  @latest = now
+
+  late_by = now - @limits.tolerance - 1us
+  prove every number in 1..=curves.max_arrivals + 1 {
+    (number <= @curve.arrivals_by(now)) == (@curve.due_time(number) is some(due) and due <= now)
+      and (number <= @curve.arrivals_by(late_by))
+        == (@curve.due_time(number) is some(due) and due <= late_by)
+  } by {
+    curves.due_times_match_arrivals(@curve, number, now)
+    curves.due_times_match_arrivals(@curve, number, late_by)
+  }
+
+  @miss_all_due_by(late_by, :late)
+}
+
 // They're missed together, so a long stall takes no longer to count than a short one.
 fn Pacer.miss_all_due_by(edit self, time: Duration, reason: Reason) -> Miss? {
   require time <= @latest
@@ -200,6 +274,7 @@ fn Pacer.miss_all_due_by(edit self, time: Duration, reason: Reason) -> Miss? {
   match reason {
     :late => @counts.late += last - first + 1
     :at_limit => @counts.at_limit += last - first + 1
+    :stopped => @counts.stopped += last - first + 1
   }
 
   @next_due = @curve.due_time(last + 1)

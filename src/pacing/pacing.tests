@@ -128,6 +128,86 @@ test "all of the largest curve can be missed at the limit" {
   expect pacer.counts.total() == 3_153_600_000_000_000_000
 }
 
+// Arrivals are due at 50ms, 150ms and so on.
+fn ten_a_second() -> Pacer { pacer_for("steady 10 for 10s", 100ms, 2) }
+
+fn miss(first: Int, last: Int) -> Miss { Miss { first, last } }
+
+test "a stop counts what's due, and leaves requests in flight" {
+  var pacer = ten_a_second()
+  expect pacer.try_start(50ms) == start(1, 50ms, 50ms)
+  expect pacer.stop(1s) == Leftovers { late: miss(2, 9), stopped: miss(10, 10) }
+  expect pacer.counts == Counts { started: 1, late: 8, stopped: 1 }
+  expect pacer.counts.missed() == 9 and pacer.counts.total() == 10
+  expect pacer.in_flight.keys() == [1]
+}
+
+test "after a stop, nothing starts and no count changes" {
+  var pacer = ten_a_second()
+  _ = pacer.try_start(50ms)
+  _ = pacer.stop(1s)
+  expect pacer.try_start(999ms) fails :clock_went_back
+  expect pacer.try_start(5s) == done
+  expect pacer.stop(6s) == Leftovers {}
+  expect pacer.finish(1, 7s) == 6.95s
+  expect pacer.counts == Counts { started: 1, late: 8, stopped: 1 } and pacer.next_due is none
+}
+
+fn stop_new_pacer(now: Duration) -> Leftovers {
+  var pacer = ten_a_second()
+  pacer.stop(now)
+}
+
+test "a stop includes its own moment, and goes by the same tolerance as a try" {
+  expect stop_new_pacer(49.999ms) == Leftovers {}
+  expect stop_new_pacer(150ms) == Leftovers { stopped: miss(1, 2) }
+  expect stop_new_pacer(150.001ms) == Leftovers { late: miss(1, 1), stopped: miss(2, 2) }
+  expect stop_new_pacer(1h) == Leftovers { late: miss(1, 100) }
+}
+
+test "an arrival that's on time at a stop is stopped, even at the limit" {
+  var pacer = ten_a_second()
+  expect pacer.try_start(50ms) == start(1, 50ms, 50ms)
+  expect pacer.try_start(150ms) == start(2, 150ms, 150ms)
+  expect pacer.stop(260ms) == Leftovers { stopped: miss(3, 3) }
+  expect pacer.counts == Counts { started: 2, stopped: 1 }
+}
+
+test "a stop that's refused doesn't end the run" {
+  var pacer = ten_a_second()
+  expect pacer.try_start(150ms) == start(1, 50ms, 150ms)
+  expect pacer.stop(149ms) fails :clock_went_back
+  expect pacer.try_start(150ms) == start(2, 150ms, 150ms)
+}
+
+test "the clock still can't go back after a stop" {
+  var pacer = ten_a_second()
+  _ = pacer.stop(1s)
+  _ = pacer.try_start(5s)
+  expect pacer.stop(4s) fails :clock_went_back
+  _ = pacer.stop(6s)
+  expect pacer.try_start(5s) fails :clock_went_back
+}
+
+test "a stop may be earlier than a finish that's already reported" {
+  var pacer = ten_a_second()
+  _ = pacer.try_start(50ms)
+  pacer.finish(1, 1s)
+  expect pacer.stop(150ms) == Leftovers { stopped: miss(2, 2) }
+}
+
+test "a stop counts any number of arrivals in one call" {
+  var pacer = pacer_for("steady 1000000000 for 99y", 100ms, 2)
+  _ = pacer.stop(99 * 365 * 24h)
+  expect pacer.counts == Counts { late: 3_122_063_999_899_999_000, stopped: 100_001_000 }
+}
+
+test "all of the largest curve can be stopped" {
+  var pacer = pacer_for("steady 1000000000 for 100y", end_of_time, 1)
+  expect pacer.stop(-end_of_time) fails :clock_went_back
+  expect pacer.stop(end_of_time) == Leftovers { stopped: miss(1, curves.max_arrivals) }
+}
+
 type Step = pass(ms: u8) | poll | finish_oldest
 
 test "matches a model that looks at every arrival" (steps: [Step], tolerance_ms: u8, spare: u8) {
@@ -160,4 +240,11 @@ test "matches a model that looks at every arrival" (steps: [Step], tolerance_ms:
 
     expect pacer.counts == counts and pacer.in_flight.keys().sorted() == running
   }
+
+  for due in waiting.filter(due => due <= now) {
+    if now - due > tolerance { counts.late += 1 } else { counts.stopped += 1 }
+  }
+
+  _ = pacer.stop(now)
+  expect pacer.counts == counts and pacer.in_flight.keys().sorted() == running
 }
