@@ -5,11 +5,16 @@
 import ./curve as curves { Curve }
 import ./pacing { Limits, Miss, Pacer, Request }
 
-pub type Call = try_start(now: Duration) | finish(number: Int, time: Duration)
+pub type Call = try_start(now: Duration) | finish(number: Int, time: Duration) | stop(now: Duration)
 
-// All that the caller has been told: what to send, what was missed and which finishes were
-// accepted.
-pub data Told { starts: List<Request> = [], misses: List<Miss> = [], finishes: List<Int> = [] }
+// All that the caller has been told: what to send, what was missed, which finishes were accepted,
+// and the time of the first stop that was.
+pub data Told {
+  starts: List<Request> = [],
+  misses: List<Miss> = [],
+  finishes: List<Int> = [],
+  stopped_at: Duration? = none,
+}
 
 spec fn Told.mentions(self, number: Int) -> Int {
   @starts.count(request => request.number == number)
@@ -34,6 +39,12 @@ pub fn make_calls(curve: Curve, limits: Limits, calls: [Call]) -> (Pacer, Told) 
 
   claim counts.started == told_so_far.starts.size and counts.missed() == told_so_far.missed()
 
+  // Whatever calls follow a stop, the arrivals that the caller hears of are just those due by then.
+  claim if told_so_far.stopped_at is some(end) {
+    counts.total() == curve.arrivals_by(end)
+      and every request in told_so_far.starts { request.started <= end }
+  }
+
   // The site never has more requests open than the limit.
   claim told_so_far.starts.size - told_so_far.finishes.size <= limits.max_in_flight
 
@@ -53,6 +64,12 @@ pub fn make_calls(curve: Curve, limits: Limits, calls: [Call]) -> (Pacer, Told) 
     }
 
     invariant pacer.counts.started == told.starts.size and pacer.counts.missed() == told.missed()
+    invariant pacer.is_stopped == (told.stopped_at is not none)
+    invariant if told.stopped_at is some(end) { pacer.counts.total() == curve.arrivals_by(end) }
+    invariant every request in told.starts {
+      request.started <= (told.stopped_at else pacer.latest)
+    }
+
     invariant told.starts.size - told.finishes.size == pacer.in_flight.size
     invariant every from: Duration, until: Duration {
       told.starts_between(from, until) <= max(
@@ -80,6 +97,12 @@ pub fn make_calls(curve: Curve, limits: Limits, calls: [Call]) -> (Pacer, Told) 
       :finish(number, time) => {
         pacer.finish(number, time) catch _ { continue }
         told.finishes.push(number)
+      }
+      :stop(now) => {
+        leftovers = pacer.stop(now) catch _ { continue }
+        if leftovers.late is some(miss) { told.misses.push(miss) }
+        if leftovers.stopped is some(miss) { told.misses.push(miss) }
+        told.stopped_at = told.stopped_at else now
       }
     }
   }
