@@ -4,9 +4,11 @@ import ../src/pacing/notation
 import ../src/pacing/pacing { Counts, Limits, Pacer, Request }
 
 // The tasks share one pacer through this port.
-shared port Pace = Run { try_start, finish, counts }
+shared port Pace = Run { try_start, finish, stop, is_stopped, counts }
 
 type Run { pacer: Pacer }
+
+const run_stopped = tasks.Notify.new()
 
 fn Run.try_start(edit self, now: Duration) -> pacing.Decision {
   @pacer.try_start(now) catch misuse { panic("{misuse}") }
@@ -16,6 +18,12 @@ fn Run.finish(edit self, number: Int, now: Duration) {
   @pacer.finish(number, now) catch misuse { panic("{misuse}") }
 }
 
+fn Run.stop(edit self, now: Duration) {
+  _ = @pacer.stop(now) catch misuse { panic("{misuse}") }
+  run_stopped.wake_all()
+}
+
+fn Run.is_stopped(self) -> Bool { @pacer.is_stopped }
 fn Run.counts(self) -> Counts { @pacer.counts }
 
 // A request's place, which is freed however its task ends. The pool carries on after a panic, so
@@ -26,33 +34,52 @@ fn report_finish(number: Int, began: MonotonicTime) {
   Pace.finish(number, Clock.monotonic() - began)
 }
 
+// Whichever task first notices that the run is over calls this. Later calls change no count.
+fn stop_run(began: MonotonicTime) { Pace.stop(Clock.monotonic() - began) }
+
 // How long to sleep before the next try. The system may add a small part of a sleep's length, so it
 // wakes a little early. A sleep that's as long as `forever` would never end.
 fn nap_within(time_left: Duration) -> Duration { min(time_left - time_left / 100, forever / 2) }
 
 fn next_request(began: MonotonicTime) -> tasks.Next<Request> {
   // It only waits by Timer, since the waits in `tasks` may be put off to share a wakeup.
-  claim never uses tasks
+  claim never uses tasks except [tasks.is_canceled, tasks.Notify.wake_all]
 
-  loop {
+  // A sleep can say :woke though the deadline has passed too, so that's checked before each try.
+  while not tasks.is_canceled() {
     now = Clock.monotonic() - began
     match Pace.try_start(now).action {
       :start(request) => return :ok(request)
-      :wait(until) => if Timer.sleep(nap_within(until - now)) is not :woke { return :done }
-      :done => return :done
+      :wait(until) => if Timer.sleep(nap_within(until - now)) is not :woke { break }
+      :done => break
     }
   }
+
+  stop_run(began)
+  :done
 }
 
+fn send_requests(began: MonotonicTime, send: concurrent fn(Request)) {
+  // The pool has no limit of its own, which would make arrivals wait for responses.
+  tasks.workers(max_tasks: tasks.unlimited, next: () => next_request(began), work: request => {
+    _place = Place { number: request.number, began }
+    send(request)
+  })
+
+  stop_run(began)  // A request may have canceled the pool alone, which no other task would notice.
+}
+
+// A pool that's canceled doesn't ask for another request, and only returns once those in flight
+// have ended. A stop that waited for that would miss arrivals that came due after the run.
+fn stop_when_canceled(began: MonotonicTime) {
+  if not run_stopped.wait_until(() => Pace.is_stopped()) { stop_run(began) }
+}
+
+// A cancel or a deadline ends the run early. It still waits for the requests that are in flight.
 pub fn load_test(take pacer: Pacer, send: concurrent fn(Request)) -> Counts {
   began = Clock.monotonic()
   with Pace = Run { pacer } {
-    // The pool has no limit of its own, which would make arrivals wait for responses.
-    tasks.workers(max_tasks: tasks.unlimited, next: () => next_request(began), work: request => {
-      _place = Place { number: request.number, began }
-      send(request)
-    })
-
+    _ = tasks.all(() => send_requests(began, send), () => stop_when_canceled(began))
     Pace.counts()
   }
 }
@@ -61,5 +88,6 @@ fn main() {
   curve = notation.parse("ramp 0 to 100 for 1s, steady 100 for 1s")
   limits = Limits { tolerance: 20ms, max_in_flight: 25 }
   counts = load_test(Pacer.new(curve, limits), _ => { _ = tasks.sleep(300ms) })
-  Console.print("{counts.started} started, {counts.late} late, {counts.at_limit} at the limit")
+  missed = "{counts.late} late, {counts.at_limit} at the limit, {counts.stopped} stopped"
+  Console.print("{counts.started} started, {missed}")
 }

@@ -58,6 +58,13 @@ test "each request is sent at its time, and its response frees its place" {
   expect counts == Counts { started: 20, at_limit: 40 }
 }
 
+test "nothing comes between a sleep and the next try" {
+  sim.set_max_delay(0s)
+  limits = Limits { tolerance: 0s, max_in_flight: 1 }
+  expect load_test(Pacer.new(notation.parse("steady 500 for 1s"), limits), _ => {})
+    == Counts { started: 500 }
+}
+
 test "a request that holds the core makes the next ones late, and no burst follows" {
   // The core is held from 25ms to 525ms, when arrival 11 is due.
   limits = Limits { tolerance: 5ms, max_in_flight: 100 }
@@ -157,7 +164,53 @@ fn counts_by_deadline(send: concurrent fn(Request)) -> Counts {
 test "a generator that's frozen past its deadline counts what came due meanwhile" {
   // The core is held from 225ms to 2.225s, when arrival 45 is due.
   counts = counts_by_deadline(request => if request.number == 5 { Timer.block_core(2s) })
-  expect counts.started == 5 and counts.missed() == 40
+  expect counts == Counts { started: 5, late: 39, stopped: 1 }
+}
+
+fn wait_regardless(time: Duration) { _ = tasks.uncanceled(1h, () => Timer.sleep(time)) }
+
+test "nothing starts after the deadline, though a sleep ended before it" {
+  // The freeze begins while the generator is asleep until 275ms.
+  counts = counts_by_deadline(request => if request.number == 5 {
+    _ = tasks.sleep(10ms)
+    Timer.block_core(1990ms)
+  })
+
+  expect counts == Counts { started: 5, late: 39, stopped: 1 }
+}
+
+test "waiting for requests in flight after the deadline adds no misses" {
+  began = Clock.monotonic()
+  expect counts_by_deadline(_ => wait_regardless(3s)) == Counts { started: 20 }
+  expect Clock.monotonic() - began == 3.975s
+}
+
+test "nor does waiting for them after a freeze" {
+  counts = counts_by_deadline(request => {
+    if request.number == 5 { Timer.block_core(2s) }
+    wait_regardless(3s)
+  })
+
+  expect counts == Counts { started: 5, late: 39, stopped: 1 }
+}
+
+test "a request that cancels its pool ends the run" {
+  sim.set_max_delay(0s)
+  limits = Limits { tolerance: 20ms, max_in_flight: 100 }
+  counts = load_test(Pacer.new(notation.parse("steady 20 for 1m"), limits), request => {
+    if request.number == 5 {
+      Timer.block_core(2s)
+      tasks.cancel_siblings()
+    }
+  })
+
+  expect counts == Counts { started: 5, late: 39, stopped: 1 }
+}
+
+test "a run is whole if its deadline interrupted nothing" {
+  pacer = Pacer.new(notation.parse("steady 2 for 1s"), Limits { tolerance: 2ms, max_in_flight: 2 })
+  expect tasks.within(1s, () => load_test(pacer, _ => wait_regardless(3s)))
+    == :whole(Counts { started: 2 })
 }
 
 // Times are multiples of 5ms, so that events often fall on the same moment.
@@ -185,11 +238,7 @@ fn EarlyEnd.send(self, request: Request) {
     if not tasks.is_canceled() { Timer.block_core(freeze.length * 5ms) }
   }
 
-  if @can_cut_short {
-    _ = tasks.sleep(@response * 5ms)
-  } else {
-    _ = tasks.uncanceled(1h, () => tasks.sleep(@response * 5ms))
-  }
+  if @can_cut_short { _ = tasks.sleep(@response * 5ms) } else { wait_regardless(@response * 5ms) }
 }
 
 // Also gives the time at which a bystander noticed the end.
@@ -210,9 +259,7 @@ fn EarlyEnd.run(self, curve: Curve) -> (Counts, Duration) {
   )
 }
 
-test "however a run ends, it counts just the arrivals that were due by then" (plan: EarlyEnd)
-    with Site = Visitors {} {
-  sim.set_max_delay(0s)
+fn check_early_end(plan: EarlyEnd) {
   curve = notation.parse("steady {plan.hundreds_a_second * 100} for 400ms")
   (counts, ended) = match plan.ending {
     :deadline => tasks.limit_waits(plan.ends * 5ms, () => plan.run(curve))
@@ -220,4 +267,27 @@ test "however a run ends, it counts just the arrivals that were due by then" (pl
   }
 
   expect counts.total() == curve.arrivals_by(ended) and counts.started == Site.served()
+}
+
+test "however a run ends, it counts just the arrivals that were due by then" (plan: EarlyEnd)
+    with Site = Visitors {} {
+  sim.set_max_delay(0s)
+  check_early_end(plan)
+}
+
+test "in any order of tasks, a run that's ended as an arrival is due counts it once"
+    with Site = Visitors {} {
+  sim.set_max_delay(0s)
+  plan = EarlyEnd {
+    ending: each(Ending.all),
+    ends: 11,
+    hundreds_a_second: 1,
+    tolerance: 1,
+    max_in_flight: 3,
+    response: 8,
+    can_cut_short: each(false, true),
+    freeze: none,
+  }
+
+  simulate(only: [], () => check_early_end(plan))
 }
