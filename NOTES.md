@@ -11,7 +11,10 @@ None.
 5. However my run ends, each arrival that was due by then is counted exactly once, as started or as missed
    with a true reason.
 6. A missed start is never sent later in a catch-up burst.
-7. Once I've stopped a run, nothing starts and no count changes.
+7. Once I've stopped a run, nothing starts and no count of starts or misses changes.
+8. A miss or a failure never gives me a better percentile or verdict than a successful response would have.
+9. Once a goal is met or broken, its verdict never changes. When the run is over and nothing is in flight,
+   none is undecided.
 
 ## Other rules
 - The rate is 0 before and after the curve. A part of a request carries over from one stretch to the
@@ -28,15 +31,34 @@ None.
 - The pacer is done once the last arrival is counted, even if the curve goes on with a pause.
 - A written time is rounded down to the microsecond, and a year is 365 days. A rate is never rounded: one
   with too many places is refused.
+- A finish is a success unless it says that the request failed. A failure frees its place, and counts as started.
+- A finish after a stop still counts toward the failures, the percentiles and the goals.
+- An arrival is unanswered if it was missed, failed or is in flight. It belongs to the stretch in which it was
+  due, which is the earlier one if it's due just where two meet.
+- A share is a percentage above 0 and at most 100. It's never rounded: one with over four places is refused.
+- A percentile ranks all the arrivals counted so far, with the unanswered last, and takes the one at its share,
+  rounded up to a whole rank. Its wait is rounded up to three significant digits, though never past the largest
+  Duration, which is about 36,000 years.
+- An arrival is good for a goal if it succeeded, and its exact wait was at most the goal's time, which may be 0.
+- A goal covers all of the curve's arrivals, or those due by a stop. It's met once the good ones make up its
+  share, and broken once they couldn't. One that's in flight might be good, however old it is.
+- A run with no arrivals breaks every goal. Goals never stop a run, or change what starts or is missed.
+- Rule 8 compares runs in which the other arrivals fare the same. A miss or a quick failure can still leave a
+  place free for a later arrival.
+- Memory levels off however many requests finish.
 - In the command, a response that ends just as an arrival is due makes room for it, and the requests
   in flight at the end are all waited for.
 - In the command, a start or a miss is listed under the stretch in which it was due.
-- In the command, a stall or a slowdown includes its first moment and not its last. A slowdown goes by when
-  a request starts, and a stall doesn't delay the responses that are on their way.
+- In the command, a stall, a slowdown or an outage includes its first moment and not its last. A slowdown or
+  an outage goes by when a request starts, and a stall doesn't delay the responses that are on their way.
+- In the command, an outage changes no response time.
 - In the command, a range has two dots. One with three, such as `0s...5s`, is refused.
 - In the command, a seed gives each arrival the same response time, whichever others are missed.
-- In the command, the mean wait is over the requests that were started, rounded down to the microsecond.
-- In the example, a request that panics counts as started, and frees its place.
+- In the command, the mean and longest waits are over the requests that were started, including those that
+  failed. The mean is rounded down to the microsecond.
+- The command exits with 1 if any goal is broken, unless its output was lost, which is still 3.
+- The command prints a goal in a standard form, so `99.90% within 90s` appears as `99.9% within 1m30s`.
+- In the example, a request that panics counts as started and failed, and frees its place.
 - In the example, a cancel or a deadline stops the pacer at the moment when it's noticed, which may be after
   a freeze. The run then waits for the requests in flight, which adds no misses.
 - In the example, a request that cancels just its own pool may not be noticed until the others have ended.
