@@ -58,6 +58,20 @@ pub fn Curve.length(self) -> Duration {
   @marks[@stretches.size].micros * 1us
 }
 
+// A part of a curve is the stretch at a position in `stretches`, or with none, all of the curve.
+pub fn Curve.has_part(self, position: Int?) -> Bool {
+  if position is some(index) { 0 <= index < @stretches.size } else { true }
+}
+
+// The position of the stretch that a due time is in. Where two meet, it's the earlier one.
+internal fn Curve.stretch_at(self, due: Duration) -> Int {
+  require 0s < due <= @length()
+  claim 0 <= result < @stretches.size
+  claim micros_of(@stretches[..result]) < due.micros() <= micros_of(@stretches[..result + 1])
+
+  @marks.partition_point(mark => mark.micros < due.micros()) - 1
+}
+
 // The area under the curve up to a time, rounded down. The rate is 0 before and after the curve.
 fn Curve.area_until(self, micros: Int) -> i128 {
   claim 0 <= result <= max_length.micros() * max_area_per_micro

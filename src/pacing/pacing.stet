@@ -7,6 +7,7 @@ pub module
 must not panic
 
 import ./curve as curves { Curve }
+import ./tally { Tally }
 
 pub type Tolerance = Duration where it >= 0s, "can't be negative"
 pub type MaxInFlight = Int where it >= 1, "has to be at least 1"
@@ -15,6 +16,8 @@ pub type MaxInFlight = Int where it >= 1, "has to be at least 1"
 pub data Limits { tolerance: Tolerance, max_in_flight: MaxInFlight }
 
 pub data Request { number: Int, due: Duration, started: Duration }
+
+pub type Outcome = success | failure
 
 pub type Reason = late | at_limit | stopped
 
@@ -98,6 +101,8 @@ pub type Pacer {
   pub readonly next_due: Duration?,  // when the next arrival is due, if any is left to count
   pub readonly latest: Duration,  // the last time that was given to `try_start` or `stop`
   pub readonly is_stopped: Bool = false,
+  whole_run: Tally,
+  by_stretch: List<Tally>,
 }
   claim @counts.total() <= @curve.arrivals_by(@latest) and @latest >= 0s
   claim @next_due == if @is_stopped { none } else { @curve.due_time(@counts.total() + 1) }
@@ -105,6 +110,9 @@ pub type Pacer {
   claim every number, request in @in_flight {
     request.number == number and number <= @counts.total() and 0s < request.due <= request.started
   }
+
+  claim every _, request in @in_flight { request.due <= @curve.length() }
+  claim @by_stretch.size == @curve.stretches.size
 
   // Nothing that happens in a run changes its schedule or its limits.
   claim every method { identical(@curve, old @curve) and @limits == old @limits }
@@ -120,7 +128,17 @@ pub fn Pacer.new(take curve: Curve, limits: Limits) -> Pacer {
   claim not result.is_stopped
 
   next_due = curve.due_time(1)
-  Pacer { curve, limits, counts: Counts {}, in_flight: Map(), next_due, latest: 0s }
+  by_stretch = List.filled(curve.stretches.size, Tally.new())
+  Pacer {
+    curve,
+    limits,
+    counts: Counts {},
+    in_flight: Map(),
+    next_due,
+    latest: 0s,
+    whole_run: Tally.new(),
+    by_stretch,
+  }
 }
 
 spec fn Pacer.is_on_time(self, number: Int, now: Duration) -> Bool {
@@ -206,7 +224,7 @@ pub fn Pacer.try_start(edit self, now: Duration) -> Decision fails Misuse {
 }
 
 // Ends the run at `now`. Every arrival that's due by then and isn't yet counted is missed, and
-// later ones are never started or XX in flight stay so until their finishes are
+// later ones are never started or counted. Requests in flight stay so until their finishes are
 // reported.
 pub fn Pacer.stop(edit self, now: Duration) -> Leftovers fails Misuse {
   claim never panics
@@ -281,9 +299,14 @@ fn Pacer.miss_all_due_by(edit self, time: Duration, reason: Reason) -> Miss? {
   Miss { first, last }
 }
 
-// Reports that a request ended at `time`, however it ended, which frees its place. Returns how long
-// a visitor would have waited, which is measured from when it was due and not from when it started.
-pub fn Pacer.finish(edit self, number: Int, time: Duration) -> ignorable Duration fails Misuse {
+// Reports that a request ended at `time`, which frees its place whatever the outcome. Returns how
+// long a visitor would have waited, which is from when it was due and not from when it started.
+pub fn Pacer.finish(
+  edit self,
+  number: Int,
+  time: Duration,
+  outcome: Outcome = :success,
+) -> ignorable Duration fails Misuse {
   spec found = (old @in_flight).get(number)
 
   claim never panics
@@ -292,7 +315,13 @@ pub fn Pacer.finish(edit self, number: Int, time: Duration) -> ignorable Duratio
   claim if fails and found is none { fails :not_in_flight }
   claim if fails and found is not none { fails :clock_went_back }
   claim if fails { identical(self, old self) }
-  claim identical(self, Pacer { ..old self, in_flight: @in_flight })
+  claim identical(self, Pacer {
+    ..old self,
+    in_flight: @in_flight,
+    whole_run: @whole_run,
+    by_stretch: @by_stretch,
+  })
+
   claim every other: Int {
     other == number or @in_flight.get(other) == (old @in_flight).get(other)
   }
@@ -306,6 +335,23 @@ pub fn Pacer.finish(edit self, number: Int, time: Duration) -> ignorable Duratio
   request = @in_flight.get(number) else fail :not_in_flight
   if time < request.started { fail :clock_went_back }
   waited = time - request.due
+  answered_after: Duration? = if outcome is :success { waited } else { none }
+  @whole_run.add(answered_after)
+  @by_stretch[@curve.stretch_at(request.due)].add(answered_after)
   @in_flight.swap_remove(number)
   waited
+}
+
+// How many requests have failed in the whole run, or among those that were due in one stretch.
+// `stretch` is a position in `curve.stretches`.
+pub fn Pacer.failures(self, stretch: Int? = none) -> Int {
+  require @curve.has_part(stretch)
+
+  @tally_of(stretch).failures
+}
+
+fn Pacer.tally_of(self, stretch: Int?) -> read Tally {
+  require @curve.has_part(stretch)
+
+  if stretch is some(index) { @by_stretch[index] } else { @whole_run }
 }

@@ -208,6 +208,37 @@ test "all of the largest curve can be stopped" {
   expect pacer.stop(end_of_time) == Leftovers { stopped: miss(1, curves.max_arrivals) }
 }
 
+test "a failure frees its place, and still counts as started" {
+  var pacer = pacer_for("steady 10 for 1s", 10ms, 1)
+  _ = pacer.try_start(55ms)
+  expect pacer.finish(1, 100ms, :failure) == 50ms
+  expect pacer.try_start(150ms) == start(2, 150ms, 150ms)
+  pacer.finish(2, 200ms)
+  expect pacer.counts == Counts { started: 2 } and pacer.failures() == 1
+}
+
+test "a failure belongs to the stretch in which it was due" {
+  // The first arrival is due just as its stretch ends, and starts in the last one.
+  var pacer = pacer_for("steady 1 for 500ms, pause for 1ms, steady 1 for 1s", 10ms, 1)
+  _ = pacer.try_start(505ms)
+  pacer.finish(1, 1s, :failure)
+  expect [0, 1, 2].map(index => pacer.failures(stretch: index)) == [1, 0, 0]
+  _ = pacer.try_start(1501ms)
+  pacer.finish(2, 2s, :failure)
+  expect [0, 1, 2].map(index => pacer.failures(stretch: index)) == [1, 0, 1]
+  expect pacer.failures() == 2
+}
+
+test "a failure after a stop is counted, and one that's refused isn't" {
+  var pacer = ten_a_second()
+  _ = pacer.try_start(50ms)
+  _ = pacer.stop(60ms)
+  expect pacer.finish(1, 49ms, :failure) fails :clock_went_back
+  pacer.finish(1, 1s, :failure)
+  expect pacer.finish(1, 1s, :failure) fails :not_in_flight
+  expect pacer.failures() == 1 and pacer.counts == Counts { started: 1 }
+}
+
 type Step = pass(ms: u8) | poll | finish_oldest
 
 test "matches a model that looks at every arrival" (steps: [Step], tolerance_ms: u8, spare: u8) {
