@@ -103,6 +103,16 @@ pub fn Curve.arrivals(self) -> Int {
   @arrivals_by(@length())
 }
 
+// How many of the first `count` arrivals are due in a part of the curve.
+internal fn Curve.arrivals_among(self, count: Int, position: Int?) -> Int {
+  require count >= 0, @has_part(position)
+
+  index = position else return count
+  earlier = @arrivals_by(@marks[index].micros * 1us)
+  last = @arrivals_by(@marks[index + 1].micros * 1us)
+  min(count, last) - min(count, earlier)
+}
+
 // When an arrival is due, or none if the curve has no arrival with that number.
 pub fn Curve.due_time(self, number: Int) -> Duration? {
   claim never panics

@@ -7,6 +7,7 @@ pub module
 must not panic
 
 import ./curve as curves { Curve }
+import ./ranking { Percentile, Share }
 import ./tally { Tally }
 
 pub type Tolerance = Duration where it >= 0s, "can't be negative"
@@ -348,6 +349,19 @@ pub fn Pacer.failures(self, stretch: Int? = none) -> Int {
   require @curve.has_part(stretch)
 
   @tally_of(stretch).failures
+}
+
+// Ranks the arrivals that are counted so far by their waits, with the unanswered last, and gives
+// the one at `share` of them. Its wait is rounded up to three significant digits. It's none if the
+// run, or the stretch if one is given, has no arrivals counted.
+pub fn Pacer.percentile(self, share: Share, stretch: Int? = none) -> Percentile? {
+  require @curve.has_part(stretch)
+
+  // The unanswered are all the arrivals that the tally has no wait for, so a miss costs nothing
+  // here.
+  counted = @curve.arrivals_among(@counts.total(), stretch)
+  if counted == 0 { return none }
+  @tally_of(stretch).at_rank(ranking.rank_of(share, counted))
 }
 
 fn Pacer.tally_of(self, stretch: Int?) -> read Tally {

@@ -239,6 +239,45 @@ test "a failure after a stop is counted, and one that's refused isn't" {
   expect pacer.failures() == 1 and pacer.counts == Counts { started: 1 }
 }
 
+test "a percentile counts the requests that are in flight or failed as unanswered" {
+  var pacer = pacer_for("steady 4 for 1s", 10ms, 4)
+  expect pacer.percentile(50) is none
+  for due in [125ms, 375ms, 625ms, 875ms] { _ = pacer.try_start(due) }
+  pacer.finish(1, 248.401ms)
+  expect pacer.percentile(25) == :waited(124ms) and pacer.percentile(50) == :unanswered
+  pacer.finish(2, 575ms)
+  pacer.finish(3, 626ms, :failure)
+  pacer.finish(4, 1.875s)
+  expect pacer.counts == Counts { started: 4 } and pacer.failures() == 1
+  expect pacer.percentile(50) == :waited(200ms)
+  expect pacer.percentile(50.0001) == :waited(1s) and pacer.percentile(75) == :waited(1s)
+  expect pacer.percentile(100) == :unanswered
+}
+
+// One for each stretch, and then one for the run.
+fn Pacer.percentiles(self, share: Share) -> List<Percentile?> {
+  List.filled_by(@curve.stretches.size, index => @percentile(share, index)) + [@percentile(share)]
+}
+
+test "a stretch's percentile is of the arrivals that were due in it, including the missed" {
+  var pacer = pacer_for("steady 2 for 1s, pause for 1s, steady 2 for 1s", 10ms, 4)
+  expect pacer.try_start(250ms) == start(1, 250ms, 250ms)
+  expect pacer.percentiles(50) == [:unanswered, none, none, :unanswered]
+  expect pacer.try_start(2.75s) == start(4, 2.75s, 2.75s).with_late(2, 3)
+  pacer.finish(4, 2.8s)
+  pacer.finish(1, 3s)
+  expect pacer.percentiles(50) == [:waited(2.75s), none, :waited(50ms), :waited(2.75s)]
+  expect pacer.percentiles(51) == [:unanswered, none, :unanswered, :unanswered]
+}
+
+test "a percentile is exact among any number of misses" {
+  var pacer = pacer_for("steady 1 for 1s, steady 1000000000 for 99y", 0s, 1)
+  _ = pacer.try_start(500ms)
+  _ = pacer.stop(end_of_time)
+  pacer.finish(1, 1s)
+  expect pacer.percentiles(0.0001) == [:waited(500ms), :unanswered, :unanswered]
+}
+
 type Step = pass(ms: u8) | poll | finish_oldest
 
 test "matches a model that looks at every arrival" (steps: [Step], tolerance_ms: u8, spare: u8) {
