@@ -1,6 +1,8 @@
 // Reads a curve that's written as text, with commas or line breaks between its stretches:
 //
 //     ramp 0 to 100 for 10s, steady 100 for 1m30s, pause for 5s
+//
+// It also reads a goal, such as `99.9% within 500ms`.
 
 pub module
 
@@ -8,6 +10,8 @@ must not panic
 
 import time
 import ./curve { Curve }
+import ./goal { Goal, LongestWait }
+import ./ranking { Percent, Share }
 import ./stretch { Length, Millionths, Rate, Stretch }
 
 pub table Mistake | advice: Str {
@@ -75,4 +79,35 @@ pub fn format(piece: Stretch) -> Text {
   length = time.format_duration(piece.length)
   if piece.first != piece.last { return "ramp {first} to {last} for {length}" }
   if piece.first == 0 { "pause for {length}" } else { "steady {first} for {length}" }
+}
+
+pub table GoalMistake | advice: Str {
+  unknown_form        | "write `SHARE% within TIME`, as in `99.9% within 500ms`"
+  bad_share           | "a share is above 0% and at most 100%, with at most 4 decimal places and a % sign"
+  bad_time            | "a time needs a unit, as in 250ms or 1m30s, and can't be negative"
+}
+
+pub GoalMistake is Shown {
+  fn text(self) -> Text { @advice }
+}
+
+pub fn parse_goal(text: Str) -> Goal fails GoalMistake {
+  match text.words().list() {
+    [share, "within", longest] => {
+      Goal {
+        share: parse_share(share) else fail :bad_share,
+        time: parse_longest_wait(longest) else fail :bad_time,
+      }
+    }
+    else => fail :unknown_form
+  }
+}
+
+fn parse_share(word: Str) -> Share? { Share.of(try Percent.read(try word.strip_suffix("%"))) }
+
+fn parse_longest_wait(word: Str) -> LongestWait? { LongestWait.of(try time.parse_duration(word)) }
+
+// Writes a goal so that `parse_goal` reads it back.
+pub fn format_goal(wanted: Goal) -> Text {
+  "{wanted.share.text().without_trailing_zeros()}% within {time.format_duration(wanted.time)}"
 }

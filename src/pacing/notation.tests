@@ -43,3 +43,29 @@ test "a stretch reads back as it was written" (piece: Stretch) {
 test "any text is read or refused" (text: Text) {
   _ = parse(text) catch _ { return }
 }
+
+test "a goal is read exactly, and its time may be zero" {
+  expect parse_goal("99.9% within 500ms") == Goal { share: 99.9, time: 500ms }
+  expect parse_goal(" 0.0001%  within 0s\n") == Goal { share: 0.0001, time: 0s }
+  expect parse_goal("100% within 123.401ms") == Goal { share: 100, time: 123_401us }
+}
+
+test "a share that's out of range is refused, and never rounded" {
+  share = each("0%", "-1%", "100.0001%", "99.99999%", "0.00001%", "99", "%", "99%%", "1e30%")
+  expect parse_goal("{share} within 1s") fails :bad_share
+}
+
+test "a goal needs a time that has a unit and isn't negative" {
+  expect parse_goal("99% within {each("5", "-1s", "-1ns", "soon")}") fails :bad_time
+  text = each("", "99%", "99% within", "99% in 1s", "99% within 1s, 50% within 1ms")
+  expect parse_goal(text) fails :unknown_form
+}
+
+test "a goal is written in a standard form" {
+  expect format_goal(parse_goal("99.90% within 90s")) == "99.9% within 1m30s"
+  expect format_goal(parse_goal("100% within 0")) == "100% within 0s"
+}
+
+test "a goal reads back as it was written" (wanted: Goal) {
+  expect parse_goal(format_goal(wanted)) == wanted
+}

@@ -7,6 +7,7 @@ pub module
 must not panic
 
 import ./curve as curves { Curve }
+import ./goal { Goal, Score }
 import ./ranking { Percentile, Share }
 import ./tally { Tally }
 
@@ -93,6 +94,8 @@ pub Misuse is Shown {
   fn text(self) -> Text { @message }
 }
 
+data Progress { goal: Goal, good: Int = 0 }
+
 // Arrivals are counted in order, so those that are counted are the ones from 1 to `counts.total()`.
 pub type Pacer {
   pub readonly curve: Curve,
@@ -104,6 +107,7 @@ pub type Pacer {
   pub readonly is_stopped: Bool = false,
   whole_run: Tally,
   by_stretch: List<Tally>,
+  by_goal: List<Progress>,
 }
   claim @counts.total() <= @curve.arrivals_by(@latest) and @latest >= 0s
   claim @next_due == if @is_stopped { none } else { @curve.due_time(@counts.total() + 1) }
@@ -123,7 +127,7 @@ pub type Pacer {
     if old @is_stopped { @is_stopped and @counts == old @counts }
   }
 
-pub fn Pacer.new(take curve: Curve, limits: Limits) -> Pacer {
+pub fn Pacer.new(take curve: Curve, limits: Limits, goals: [Goal] = []) -> Pacer {
   claim identical(result.curve, old curve) and result.limits == limits
   claim result.counts == Counts {} and result.in_flight.is_empty() and result.latest == 0s
   claim not result.is_stopped
@@ -139,6 +143,7 @@ pub fn Pacer.new(take curve: Curve, limits: Limits) -> Pacer {
     latest: 0s,
     whole_run: Tally.new(),
     by_stretch,
+    by_goal: goals.map(each => Progress { goal: each }),
   }
 }
 
@@ -339,6 +344,10 @@ pub fn Pacer.finish(
   answered_after: Duration? = if outcome is :success { waited } else { none }
   @whole_run.add(answered_after)
   @by_stretch[@curve.stretch_at(request.due)].add(answered_after)
+  for edit progress in @by_goal {
+    if outcome is :success and waited <= progress.goal.time { progress.good += 1 }
+  }
+
   @in_flight.swap_remove(number)
   waited
 }
@@ -368,4 +377,17 @@ fn Pacer.tally_of(self, stretch: Int?) -> read Tally {
   require @curve.has_part(stretch)
 
   if stretch is some(index) { @by_stretch[index] } else { @whole_run }
+}
+
+// How each goal stands, in the order that they were given. A goal covers all of the curve's
+// arrivals, or after a stop, those that were due by then.
+pub fn Pacer.scores(self) -> List<Score> { @by_goal.map(progress => @score_of(progress)) }
+
+fn Pacer.score_of(self, progress: Progress) -> Score {
+  covered = if @is_stopped { @counts.total() } else { @curve.arrivals() }
+
+  // A request in flight might be good however old it is, since its finish can be reported late.
+  pending = @in_flight.size + (covered - @counts.total())
+  verdict = goal.judge(progress.goal.share, progress.good, pending, covered)
+  Score { goal: progress.goal, verdict, good: progress.good, covered }
 }

@@ -1,7 +1,13 @@
 import ./notation
 
-fn pacer_for(text: Str, tolerance: Tolerance, max_in_flight: MaxInFlight) -> Pacer {
-  Pacer.new(notation.parse(text), Limits { tolerance, max_in_flight })
+fn pacer_for(
+  text: Str,
+  tolerance: Tolerance,
+  max_in_flight: MaxInFlight,
+  goals: [Str] = [],
+) -> Pacer {
+  limits = Limits { tolerance, max_in_flight }
+  Pacer.new(notation.parse(text), limits, goals.map(each => notation.parse_goal(each)))
 }
 
 fn start(number: Int, due: Duration, started: Duration) -> Decision {
@@ -239,15 +245,22 @@ test "a failure after a stop is counted, and one that's refused isn't" {
   expect pacer.failures() == 1 and pacer.counts == Counts { started: 1 }
 }
 
-test "a percentile counts the requests that are in flight or failed as unanswered" {
-  var pacer = pacer_for("steady 4 for 1s", 10ms, 4)
-  expect pacer.percentile(50) is none
+fn Pacer.verdicts(self) -> List<goal.Verdict> { @scores().map(score => score.verdict) }
+
+test "percentiles and verdicts count the requests that are in flight or failed" {
+  goals = ["50% within 200ms", "75% within 1s", "100% within 1s"]
+  var pacer = pacer_for("steady 4 for 1s", 10ms, 4, goals)
+  expect pacer.percentile(50) is none and pacer.verdicts() == [:undecided, :undecided, :undecided]
   for due in [125ms, 375ms, 625ms, 875ms] { _ = pacer.try_start(due) }
   pacer.finish(1, 248.401ms)
   expect pacer.percentile(25) == :waited(124ms) and pacer.percentile(50) == :unanswered
   pacer.finish(2, 575ms)
+  expect pacer.verdicts() == [:met, :undecided, :undecided]
   pacer.finish(3, 626ms, :failure)
+  expect pacer.verdicts() == [:met, :undecided, :broken]
   pacer.finish(4, 1.875s)
+  expect pacer.verdicts() == [:met, :met, :broken]
+  expect pacer.scores().map(score => score.good) == [2, 3, 3]
   expect pacer.counts == Counts { started: 4 } and pacer.failures() == 1
   expect pacer.percentile(50) == :waited(200ms)
   expect pacer.percentile(50.0001) == :waited(1s) and pacer.percentile(75) == :waited(1s)
@@ -276,6 +289,44 @@ test "a percentile is exact among any number of misses" {
   _ = pacer.stop(end_of_time)
   pacer.finish(1, 1s)
   expect pacer.percentiles(0.0001) == [:waited(500ms), :unanswered, :unanswered]
+}
+
+test "after a stop, a goal covers what was due by then, and finishes still count" {
+  goals = ["50% within 100ms", "90% within 100ms"]
+  var pacer = pacer_for("steady 10 for 10s", 100ms, 4, goals)
+  expect pacer.try_start(50ms) == start(1, 50ms, 50ms)
+  expect pacer.verdicts() == [:undecided, :undecided] and pacer.scores()[0].covered == 100
+  expect pacer.stop(160ms) == Leftovers { stopped: miss(2, 2) }
+  expect pacer.verdicts() == [:undecided, :broken] and pacer.scores()[0].covered == 2
+  _ = pacer.stop(5s)
+  expect pacer.verdicts() == [:undecided, :broken]
+  pacer.finish(1, 150ms)
+  expect pacer.verdicts() == [:met, :broken]
+}
+
+test "a run with no arrivals breaks every goal" {
+  goals = ["50% within 100ms", "90% within 100ms"]
+  var pacer = pacer_for("steady 10 for 10s", 100ms, 4, goals)
+  _ = pacer.stop(49ms)
+  expect pacer.verdicts() == [:broken, :broken]
+  expect pacer_for("pause for 1s", 100ms, 4, goals).verdicts() == [:broken, :broken]
+}
+
+test "a goal goes by the exact wait, and only by a request's first finish" {
+  var pacer = pacer_for("steady 4 for 1s", 10ms, 4, ["25% within 123.401ms", "100% within 123.4ms"])
+  expect pacer.try_start(135ms) == start(1, 125ms, 135ms)
+  pacer.finish(1, 248.401ms)
+  expect pacer.verdicts() == [:met, :broken]
+  expect pacer.finish(1, 248.401ms, :failure) fails :not_in_flight
+  expect pacer.failures() == 0 and pacer.verdicts() == [:met, :broken]
+}
+
+test "a goal is broken by just the miss that puts it out of reach, however many there are" {
+  var pacer = pacer_for("steady 1000000000 for 99y", 0s, 4, ["99.9999% within 1s"])
+  _ = pacer.try_start(52m + 2.064001s)
+  expect pacer.counts.late == 3_122_064_000_000 and pacer.verdicts() == [:undecided]
+  _ = pacer.try_start(52m + 2.064002s)
+  expect pacer.verdicts() == [:broken]
 }
 
 type Step = pass(ms: u8) | poll | finish_oldest
