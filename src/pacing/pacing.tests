@@ -369,3 +369,106 @@ test "matches a model that looks at every arrival" (steps: [Step], tolerance_ms:
   _ = pacer.stop(now)
   expect pacer.counts == counts and pacer.in_flight.keys().sorted() == running
 }
+
+// What a model knows of one arrival.
+type Fate = uncounted | missed | running | failed | succeeded(wait: Duration)
+data Arrival { due: Duration, stretch: Int, fate: Fate = :uncounted }
+
+fn model_round_up(wait: Duration) -> Duration {
+  unit = 10.pow(max("{wait.micros()}".size - 3, 0))
+  wait.micros().round_up(unit) * 1us
+}
+
+fn model_percentile(arrivals: [Arrival], share: Share) -> Percentile? {
+  ranked = arrivals.filter(each => each.fate is not :uncounted).sorted_by(each => {
+    if each.fate is :succeeded(wait) { wait.micros() } else { Int.max_value() }
+  })
+
+  for before, arrival in ranked {
+    if (before + 1) * 1_000_000 < share.units * ranked.size { continue }
+    return if arrival.fate is :succeeded(wait) {
+      :waited(model_round_up(wait))
+    } else {
+      :unanswered
+    }
+  }
+
+  none
+}
+
+fn model_score(covered: [Arrival], wanted: Goal) -> Score {
+  good = covered.count(each => each.fate is :succeeded(wait) and wait <= wanted.time)
+  possible = good + covered.count(each => each.fate is :uncounted | :running)
+  needed = wanted.share.units * covered.size
+  verdict: goal.Verdict = if covered.is_empty() or possible * 1_000_000 < needed {
+    :broken
+  } else if good * 1_000_000 >= needed {
+    :met
+  } else {
+    :undecided
+  }
+
+  Score { goal: wanted, verdict, good, covered: covered.size }
+}
+
+// Shares are multiples of 5% and times of 10ms, so that they often tie with a rank or a wait.
+type Twentieths = Int where 1 <= it <= 20
+type Ticks = Int where 0 <= it <= 8
+type Event = try_after(Ticks) | respond(which: u8, took: Ticks, extra_us: Ticks, Outcome)
+
+test "percentiles, failures and goals match a model that keeps every arrival" (
+  events: [Event],
+  stop_at: u8?,
+  wanted: [(Twentieths, Ticks)],
+  share: Share,
+) {
+  curve = notation.parse("steady 50 for 70ms, pause for 20ms, steady 25 for 160ms")
+  limits = Limits { tolerance: 30ms, max_in_flight: 3 }
+  goals = wanted.map(((parts, ticks)) => Goal { share: Share(5 * parts), time: ticks * 10ms })
+  var pacer = Pacer.new(curve, limits, goals), without_goals = Pacer.new(curve, limits), now = 0s
+  var arrivals = [10ms, 30ms, 50ms, 70ms].map(due => Arrival { due, stretch: 0 })
+    + [130ms, 170ms, 210ms, 250ms].map(due => Arrival { due, stretch: 2 })
+  for step, event in events {
+    before = pacer.verdicts()
+    if stop_at is some(at) and step == at % 16 {
+      expect pacer.stop(now) == without_goals.stop(now)
+      arrivals.retain(each => each.due <= now)
+    }
+
+    match event {
+      :try_after(ticks) => {
+        now += ticks * 10ms
+        decision = pacer.try_start(now)
+        expect decision == without_goals.try_start(now)
+        if decision.action is :start(request) { arrivals[request.number - 1].fate = :running }
+      }
+      :respond(which, took, extra_us, outcome) => if not pacer.in_flight.is_empty() {
+        request = pacer.in_flight.values()[which % pacer.in_flight.size]
+        time = request.started + took * 10ms + extra_us / 4 * 1us
+        pacer.finish(request.number, time, outcome)
+        without_goals.finish(request.number, time)
+        edit arrival = arrivals[request.number - 1]
+        arrival.fate = if outcome is :success { :succeeded(time - arrival.due) } else { :failed }
+      }
+    }
+
+    for edit arrival in arrivals[..pacer.counts.total()] {
+      if arrival.fate is :uncounted { arrival.fate = :missed }
+    }
+
+    parts: List<Int?> = [none, 0, 1, 2]
+    for part in parts {
+      members = arrivals.filter(each => part is none or part == each.stretch)
+      expect pacer.failures(part) == members.count(each => each.fate is :failed)
+      for asked in goals.map(each => each.share) + [share] {
+        expect pacer.percentile(asked, part) == model_percentile(members, asked)
+      }
+    }
+
+    expect pacer.scores() == goals.map(each => model_score(arrivals, each))
+    for i, verdict in pacer.verdicts() {
+      expect before[i] is :undecided or verdict == before[i]
+      if pacer.next_due is none and pacer.in_flight.is_empty() { expect verdict is not :undecided }
+    }
+  }
+}
