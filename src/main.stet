@@ -17,6 +17,7 @@ data Options {
   response: Span = Span { low: 50ms, high: 50ms },  // how long a response takes, such as 20ms..80ms
   slowdowns: List<Period>,  // requests that start then get slow responses
   slow_response: Span = Span { low: 2s, high: 2s },  // how long those take
+  outages: List<Period>,  // requests that start then fail
   stalls: List<Period>,  // the load generator freezes then
   seed: Int = 1,  // chooses the response times within their range
 }
@@ -26,6 +27,7 @@ Options is cli.Cli {
   response as "--response TIME[..TIME]",
   slowdowns as "--slowdown FROM..TO",
   slow_response as "--slow-response TIME[..TIME]",
+  outages as "--outage FROM..TO",
   stalls as "--stall FROM..TO"
 }
 
@@ -44,12 +46,13 @@ fn main() -> u8 {
     response: options.response,
     slowdowns: options.slowdowns,
     slow_response: options.slow_response,
+    outages: options.outages,
     stalls: options.stalls,
     seed: options.seed,
   }
 
-  (summary, breakdown) = simulation.run(curve, limits, scenario)
-  print(report.text(curve, summary, breakdown))
+  (summary, breakdown, pacer) = simulation.run(curve, limits, scenario)
+  print(report.text(pacer, summary, breakdown))
 }
 
 // Returns the exit code.

@@ -13,6 +13,11 @@ fn figures(result: CommandResult, label: Str) -> Text? {
   line.trim_prefix(label).words().list().join(" ")
 }
 
+// The same, for a row of the table of percentiles.
+fn percentiles(result: CommandResult, label: Str) -> Text? {
+  figures(CommandResult { stdout: try result.stdout.split_text("\n\n").get(2) }, label)
+}
+
 test "a run prints its summary, and succeeds even if starts were missed" with scenarios {
   curve = "steady 10 for 1s, pause for 1s, steady 2 for 1s"
   summary = """
@@ -26,6 +31,12 @@ test "a run prints its summary, and succeeds even if starts were missed" with sc
     mean wait         450ms
     longest wait      450ms
     last response at  3.2s
+
+    stretch           failed         50%         90%         99%
+    steady 10 for 1s       0  unanswered  unanswered  unanswered
+    pause for 1s           0           -           -           -
+    steady 2 for 1s        0       450ms  unanswered  unanswered
+    total                  0  unanswered  unanswered  unanswered
 
     """
   with_tool(() => {
@@ -76,6 +87,29 @@ test "each --slowdown slows the requests that start in it, by --slow-response" w
   })
 }
 
+test "each --outage fails the requests that start in it, and changes no wait" with scenarios {
+  // The request that's due at 250ms starts at 255ms, and the one at 850ms is just outside.
+  command = "'steady 10 for 1s' --stall 200ms..255ms --slowdown 700ms..800ms --response 1ms..9ms"
+  with_tool(() => {
+    failing = run_command("{command} --outage 255ms..256ms --outage 650ms..850ms")
+    expect percentiles(failing, "total") is some(row) and row.starts_with("3 ")
+    expect failing.exit_code == 0
+    expect failing.stdout.cut_text("failed").0 == run_command(command).stdout.cut_text("failed").0
+  })
+}
+
+test "failures and percentiles are given for each stretch" with scenarios {
+  curve = "steady 10 for 10s, pause for 1s, steady 100 for 10s"
+  with_tool(() => {
+    result = run_command("'{curve}' --outage 950ms..2050ms")
+    expect figures(result, "total") == "1,100 1,100 0 0"
+    expect percentiles(result, "steady 10 for 10s") == "11 50ms unanswered unanswered"
+    expect percentiles(result, "pause for 1s") == "0 - - -"
+    expect percentiles(result, "steady 100 for 10s") == "0 50ms 50ms 50ms"
+    expect percentiles(result, "total") == "11 50ms 50ms 50ms"
+  })
+}
+
 test "options that are left out have the defaults that the help gives" with scenarios {
   command = "'steady 1000 for 3s' --slowdown 1s..2s --stall 200ms..500ms"
   defaults = "--tolerance 10ms --max-in-flight 100 --response 50ms --slow-response 2s"
@@ -101,7 +135,7 @@ test "a summary that can't be written ends the command with 3" with scenarios {
 }
 
 test "a range with three dots is refused" with scenarios {
-  option = each("--stall", "--slowdown", "--response", "--slow-response")
+  option = each("--stall", "--slowdown", "--outage", "--response", "--slow-response")
   advice = "must be a time from 0s to 100 years, or a rising range such as 20ms..80ms (see --help)"
   with_tool(() => {
     expect run_command("'steady 10 for 10s' {option} 0s...5s") == refusal("{option} {advice}")
@@ -116,7 +150,9 @@ test "a bad curve or option is refused" with scenarios {
     )
     expect run_command("'pause for 100y, pause for 1s'")
       == refusal("the curve is longer than 100 years")
-    for option in ["--tolerance=-1ms", "--max-in-flight 0", "--response 2s..1s", "--stall 5s"] {
+    for option in [
+      "--tolerance=-1ms", "--max-in-flight 0", "--response 2s..1s", "--stall 5s", "--outage 5s",
+    ] {
       expect run_command("'pause for 1s' {option}").exit_code == 2
     }
   })

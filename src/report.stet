@@ -5,11 +5,18 @@ import unicode
 import ./breakdown { Breakdown }
 import ./pacing/curve { Curve }
 import ./pacing/notation
-import ./pacing/pacing { Counts }
+import ./pacing/pacing { Counts, Pacer }
+import ./pacing/ranking { Share }
 import ./simulation { Summary }
 
-pub fn text(curve: Curve, summary: Summary, breakdown: Breakdown) -> Text {
-  "{counts_table(curve, summary.counts, breakdown)}\n{responses_table(summary)}"
+pub fn text(pacer: Pacer, summary: Summary, breakdown: Breakdown) -> Text {
+  sections = [
+    counts_table(pacer.curve, summary.counts, breakdown),
+    responses_table(summary),
+    percentiles_table(pacer),
+  ]
+
+  sections.join("\n")
 }
 
 // What was scheduled comes from the curve and not from the counts, so that the columns wouldn't add
@@ -45,4 +52,23 @@ fn responses_table(summary: Summary) -> Text {
   }
 
   unicode.format_table(rows, [:left, :left])
+}
+
+fn percentiles_table(pacer: Pacer) -> Text {
+  var rows: List<List<Text>> = [["stretch", "failed", "50%", "90%", "99%"]]
+  for index, stretch in pacer.curve.stretches {
+    rows.push(percentiles_row(notation.format(stretch), pacer, index))
+  }
+
+  rows.push(percentiles_row("total", pacer, none))
+  unicode.format_table(rows, [:left, :right, :right, :right, :right])
+}
+
+fn percentiles_row(label: Str, pacer: Pacer, stretch: Int?) -> List<Text> {
+  var cells: List<Text> = [label, pacer.failures(stretch).with_commas()]
+  for share in [Share(50), Share(90), Share(99)] {
+    cells.push(if pacer.percentile(share, stretch) is some(found) { "{found}" } else { "-" })
+  }
+
+  cells
 }

@@ -2,6 +2,7 @@
 
 import random
 import time
+import ./pacing/pacing { Outcome }
 import ./pacing/stretch { max_length }
 
 // It's written as `20ms..80ms`, or as `20ms` if both ends are the same.
@@ -33,11 +34,13 @@ pub type Period = Span where it.low < it.high, "has to be a range of times, such
 fn Span.covers(self, moment: Duration) -> Bool { @low <= moment < @high }
 
 // A request that starts in one of the `slowdowns` takes `slow_response` in place of `response`.
-// During the `stalls`, the load generator itself is frozen.
+// One that starts in one of the `outages` fails. During the `stalls`, the load generator itself is
+// frozen.
 pub data Scenario {
   response: Span,
   slowdowns: List<Period> = [],
   slow_response: Span = Span { low: 2s, high: 2s },
+  outages: List<Period> = [],
   stalls: List<Period> = [],
   seed: Int = 1,
 }
@@ -69,6 +72,12 @@ pub proof fn start_only_chooses_the_range(
 ) {
   require is_during(scenario.slowdowns, one) == is_during(scenario.slowdowns, other)
   claim scenario.response_time(number, one) == scenario.response_time(number, other)
+}
+
+pub fn Scenario.outcome(self, started: Duration) -> Outcome {
+  claim (result == :failure) == is_during(@outages, started)
+
+  if @outages.any(outage => outage.covers(started)) { :failure } else { :success }
 }
 
 // When a generator that meant to wake at `wanted` really does. One stall may run into another.

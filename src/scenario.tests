@@ -46,6 +46,16 @@ test "a slowdown includes its first moment and not its last" {
     == [1ms, 2s, 2s, 1ms]
 }
 
+test "an outage includes its first moment and not its last" {
+  scenario = Scenario {
+    response: Span { low: 1ms, high: 1ms },
+    outages: [Span { low: 1s, high: 3s }],
+  }
+
+  expect [1s - 1us, 1s, 3s - 1us, 3s].map(started => scenario.outcome(started))
+    == [:success, :failure, :failure, :success]
+}
+
 test "stalls may overlap, and come in any order" {
   stalls: List<Period> = [Span { low: 2s, high: 4s }, Span { low: 1s, high: 3s }]
   scenario = Scenario { response: Span { low: 0s, high: 0s }, stalls }

@@ -4,7 +4,7 @@ part simulation_lemmas
 
 import ./breakdown { Breakdown }
 import ./pacing/curve as curves { Curve }
-import ./pacing/pacing { Counts, Decision, Limits, Pacer, Request }
+import ./pacing/pacing { Counts, Decision, Limits, Outcome, Pacer, Request }
 import ./scenario { Scenario }
 
 // A wait runs from when a request was due until its response.
@@ -16,7 +16,7 @@ pub data Summary {
   last_response: Duration = 0s,
 }
 
-data Response { number: Int, ends: Duration }
+data Response { number: Int, ends: Duration, outcome: Outcome }
 
 fn ends_sooner(a: Response, b: Response) -> Bool { a.ends < b.ends }
 
@@ -61,8 +61,9 @@ spec fn Simulation.steps_left(self) -> Int {
   2 * (@pacer.curve.arrivals() - @pacer.counts.total()) + if is_waiting { 1 } else { 0 }
 }
 
-// Runs the whole curve, and then lets the requests that are in flight finish.
-pub fn run(curve: Curve, limits: Limits, scenario: Scenario) -> (Summary, Breakdown) {
+// Runs the whole curve, and then lets the requests that are in flight finish. The pacer that
+// it returns has the failures and the percentiles.
+pub fn run(curve: Curve, limits: Limits, scenario: Scenario) -> (Summary, Breakdown, Pacer) {
   // Each row adds up to what the curve scheduled, and each column to its total.
   claim result.0.counts.total() == curve.arrivals()
   claim result.1.follows(curve) and result.1.adds_up_to(result.0.counts)
@@ -94,7 +95,11 @@ pub fn run(curve: Curve, limits: Limits, scenario: Scenario) -> (Summary, Breakd
     sum_without(rows, i, row => row.counts.stopped)
   }
 
-  (Summary { ..simulation.summary, counts: simulation.pacer.counts }, simulation.breakdown)
+  (
+    Summary { ..simulation.summary, counts: simulation.pacer.counts },
+    simulation.breakdown,
+    simulation.pacer,
+  )
 }
 
 fn Simulation.new(curve: Curve, limits: Limits) -> Simulation {
@@ -120,7 +125,7 @@ fn Simulation.step(edit self, scenario: Scenario) -> Decision {
   match decision.action {
     :start(request) => {
       ends = @now + scenario.response_time(request.number, @now)
-      response = Response { number: request.number, ends }
+      response = Response { number: request.number, ends, outcome: scenario.outcome(@now) }
       @responses.push(response, ends_sooner)
       proof response_added(
         before.responses.items(),
@@ -153,7 +158,7 @@ fn Simulation.deliver_responses(edit self, now: Duration) {
 
     spec before = @responses.items()
     spec first = response
-    wait = @pacer.finish(response.number, response.ends) catch _ {
+    wait = @pacer.finish(response.number, response.ends, response.outcome) catch _ {
       panic("each request has one response, which follows its start")
     }
 

@@ -99,6 +99,7 @@ data Setup {
   response: Window,
   slow_response: Window,
   slowdowns: Windows,
+  outages: Windows,
   stalls: Windows,
   seed: Int,
 }
@@ -113,11 +114,17 @@ fn Window.period(self) -> Period {
   Span { low: @from * 10ms, high: @from * 10ms + (1 + @extra) * 5ms }
 }
 
+data Answer { row: Int, wait: Duration, has_failed: Bool }
+
 // Decides each arrival by itself, with no pacer and no heap. Also gives the counts for each
-// stretch.
-fn model(curve: Curve, limits: Limits, scenario: Scenario) -> (Summary, List<Counts>) {
+// stretch, and how each request was answered.
+fn model(
+  curve: Curve,
+  limits: Limits,
+  scenario: Scenario,
+) -> (Summary, List<Counts>, List<Answer>) {
   var summary = Summary {}, rows = List.filled(curve.stretches.size, Counts {})
-  var ends = List<Duration>(), row = 0, row_began = 0s
+  var ends = List<Duration>(), answers = List<Answer>(), row = 0, row_began = 0s
   for number in 1..=curve.arrivals() {
     due = curve.due_time(number) else panic("each arrival has a due time")
     while due > row_began + curve.stretches[row].length {
@@ -141,6 +148,8 @@ fn model(curve: Curve, limits: Limits, scenario: Scenario) -> (Summary, List<Cou
       response = if is_slow { scenario.slow_response } else { scenario.response }
       end = tried + Scenario { response, seed: scenario.seed }.response_time(number, 0s)
       ends.push(end)
+      has_failed = scenario.outages.any(outage => outage.low <= tried < outage.high)
+      answers.push(Answer { row, wait: end - due, has_failed })
       rows[row].started += 1
       summary.peak_in_flight = max(summary.peak_in_flight, running + 1)
       summary.total_wait_micros += (end - due).micros()
@@ -155,7 +164,7 @@ fn model(curve: Curve, limits: Limits, scenario: Scenario) -> (Summary, List<Cou
     at_limit: rows.sum(counts => counts.at_limit),
   }
 
-  (summary, rows)
+  (summary, rows, answers)
 }
 
 test "a run and its breakdown match a model that looks at every arrival" (setup: Setup) {
@@ -165,13 +174,30 @@ test "a run and its breakdown match a model that looks at every arrival" (setup:
     response: setup.response.span(),
     slowdowns: setup.slowdowns.map(window => window.period()),
     slow_response: setup.slow_response.span(),
+    outages: setup.outages.map(window => window.period()),
     stalls: setup.stalls.map(window => window.period()),
     seed: setup.seed,
   }
 
-  (summary, by_stretch) = run(drawn, limits, scenario)
-  (expected, rows) = model(drawn, limits, scenario)
+  (summary, by_stretch, pacer) = run(drawn, limits, scenario)
+  (expected, rows, answers) = model(drawn, limits, scenario)
   expect summary == expected
   expect by_stretch.rows.map(row => row.counts) == rows
   expect by_stretch.rows.map(row => row.scheduled) == rows.map(counts => counts.total())
+  for index, counts in rows {
+    expect pacer.failures(index)
+      == answers.count(answer => answer.row == index and answer.has_failed)
+    waits = answers
+      .filter(answer => answer.row == index and not answer.has_failed)
+      .map(answer => answer.wait.micros())
+      .sorted()
+    match pacer.percentile(50, index) {
+      none => expect counts.total() == 0
+      some(:unanswered) => expect 2 * waits.size < counts.total()
+      some(:waited(median)) => {
+        exact = waits[(counts.total() - 1) / 2]
+        expect median.micros() == exact.round_up(10.pow(max("{exact}".size - 3, 0)))
+      }
+    }
+  }
 }

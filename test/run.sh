@@ -10,6 +10,7 @@ expect_line() {
 "$PROGRAM" 'ramp 0 to 20000 for 100s' --response 1h --max-in-flight 1000000 > out
 expect_line 'total +1,000,000 +1,000,000 +0 +0'
 expect_line 'most in flight +1,000,000'
+expect_line 'total +0 +1h0m0s +1h0m0s +1h0m0s'
 
 # The longest curve, at the lowest rate.
 "$PROGRAM" 'steady 0.000001 for 100y' > out
@@ -33,6 +34,12 @@ most in flight    50
 mean wait         135.461ms
 longest wait      2s
 last response at  1m10.039793s
+
+stretch                failed     50%         90%         99%
+ramp 0 to 100 for 10s       0  53.3ms  unanswered  unanswered
+steady 100 for 1m0s         0  55.7ms  unanswered  unanswered
+pause for 5s                0       -           -           -
+total                       0  55.5ms  unanswered  unanswered
 END
 
 # Standard output is closed, so the summary or the help is lost.

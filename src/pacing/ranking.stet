@@ -4,6 +4,8 @@ pub module
 
 must not panic
 
+import time
+
 pub type Percent = Decimal(4)
 pub type Share = Percent where 0 < it <= 100
 
@@ -12,6 +14,15 @@ internal const whole_share = 1_000_000
 
 // An arrival is unanswered if it was missed, failed or is in flight.
 pub type Percentile = waited(Duration) | unanswered
+
+pub Percentile is Shown {
+  fn text(self) -> Text {
+    match self {
+      :waited(wait) => time.format_duration(wait)
+      :unanswered => "unanswered"
+    }
+  }
+}
 
 // The fewest of `count` arrivals that make up at least a share of them.
 internal fn rank_of(share: Share, count: Int) -> Int {
