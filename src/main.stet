@@ -2,6 +2,7 @@
 import cli
 import io
 import system
+import ./pacing/goal { Goal }
 import ./pacing/notation
 import ./pacing/pacing { Limits, MaxInFlight, Tolerance }
 import ./report
@@ -12,6 +13,7 @@ import ./simulation
 // A CURVE looks like "ramp 0 to 100 for 10s, steady 100 for 1m, pause for 5s".
 data Options {
   curve: Text,
+  goals: List<Text>,  // such as "99.9% within 500ms"; a broken one exits with 1
   tolerance: Tolerance = 10ms,  // how late a request may start
   max_in_flight: MaxInFlight = 100,  // how many requests may run at once
   response: Span = Span { low: 50ms, high: 50ms },  // how long a response takes, such as 20ms..80ms
@@ -24,6 +26,7 @@ data Options {
 
 Options is cli.Cli {
   curve as "CURVE",
+  goals as "--goal GOAL",
   response as "--response TIME[..TIME]",
   slowdowns as "--slowdown FROM..TO",
   slow_response as "--slow-response TIME[..TIME]",
@@ -41,6 +44,13 @@ fn main() -> u8 {
     return io.report(2, "pacer: {system.unquoted_line(problem.text())}")
   }
 
+  var goals = List<Goal>()
+  for index, text in options.goals {
+    goals.push(notation.parse_goal(text) catch mistake {
+      return io.report(2, "pacer: goal {index + 1}: {system.unquoted_line(mistake.advice)}")
+    })
+  }
+
   limits = Limits { tolerance: options.tolerance, max_in_flight: options.max_in_flight }
   scenario = Scenario {
     response: options.response,
@@ -51,12 +61,13 @@ fn main() -> u8 {
     seed: options.seed,
   }
 
-  (summary, breakdown, pacer) = simulation.run(curve, limits, scenario)
-  print(report.text(pacer, summary, breakdown))
+  (summary, breakdown, pacer) = simulation.run(curve, limits, scenario, goals)
+  is_broken = pacer.scores().any(score => score.verdict is :broken)
+  print(report.text(pacer, summary, breakdown), exit_code: if is_broken { 1 } else { 0 })
 }
 
-// Returns the exit code.
-fn print(output: Str) -> u8 {
+// Returns `exit_code`, unless the output was lost.
+fn print(output: Str, exit_code: u8 = 0) -> u8 {
   io.write_stdout(output) catch e { return io.report(3, "pacer: output was lost: {e}") }
-  0
+  exit_code
 }

@@ -101,12 +101,60 @@ test "each --outage fails the requests that start in it, and changes no wait" wi
 test "failures and percentiles are given for each stretch" with scenarios {
   curve = "steady 10 for 10s, pause for 1s, steady 100 for 10s"
   with_tool(() => {
-    result = run_command("'{curve}' --outage 950ms..2050ms")
+    result = run_command("'{curve}' --outage 950ms..2050ms --goal '99% within 50ms'")
     expect figures(result, "total") == "1,100 1,100 0 0"
     expect percentiles(result, "steady 10 for 10s") == "11 50ms unanswered unanswered"
     expect percentiles(result, "pause for 1s") == "0 - - -"
     expect percentiles(result, "steady 100 for 10s") == "0 50ms 50ms 50ms"
     expect percentiles(result, "total") == "11 50ms 50ms 50ms"
+    expect result.stdout.ends_with("50ms\n\n99% within 50ms: met, 1,089 of 1,100 good\n")
+    expect result.exit_code == 0
+  })
+}
+
+test "a lower limit doesn't flatter a slow site, and a broken goal exits with 1" with scenarios {
+  goals = "--goal '80% within 100ms' --goal '99% within 3s'"
+  command = "'steady 100 for 1m' --slowdown 30s..40s {goals} --max-in-flight"
+  with_tool(() => {
+    roomy = run_command("{command} 1000")
+    expect percentiles(roomy, "total") == "0 50ms 2s 2s" and roomy.exit_code == 0
+    expect roomy.stdout.lines().last_items(2)
+      == ["80% within 100ms: met, 5,000 of 6,000 good", "99% within 3s: met, 6,000 of 6,000 good"]
+
+    tight = run_command("{command} 10")
+    expect percentiles(tight, "total") == "0 50ms unanswered unanswered" and tight.exit_code == 1
+    expect tight.stdout.lines().last_items(3) == [
+      "",
+      "80% within 100ms: met, 5,000 of 6,000 good",
+      "99% within 3s: broken, 5,050 of 6,000 good",
+    ]
+  })
+}
+
+test "a run with no arrivals breaks its goal" with scenarios {
+  with_tool(() => {
+    result = run_command("'pause for 1s' --goal '1% within 1h'")
+    expect result.exit_code == 1 and result.stdout.ends_with(": broken, 0 of 0 good\n")
+  })
+}
+
+test "a bad goal is refused, with its position and what's wrong" with scenarios {
+  bad_share = "a share is above 0% and at most 100%, with at most 4 decimal places and a % sign"
+  bad_time = "a time needs a unit, as in 250ms or 1m30s, and can't be negative"
+  (text, advice) = each(
+    ("0% within 1s", bad_share),
+    ("100.0001% within 1s", bad_share),
+    ("99.99999% within 1s", bad_share),
+    ("99 within 1s", bad_share),
+    ("-1% within 1s", bad_share),
+    ("99% within 5", bad_time),
+    ("99% within -1s", bad_time),
+    ("", "write `SHARE% within TIME`, as in `99.9% within 500ms`"),
+  )
+
+  with_tool(() => {
+    expect run_command("'steady 1 for 1s' --goal '50% within 1s' --goal '{text}'")
+      == refusal("goal 2: {advice}")
   })
 }
 
@@ -126,8 +174,9 @@ test "options that are left out have the defaults that the help gives" with scen
 }
 
 test "a summary that can't be written ends the command with 3" with scenarios {
+  goal = each("", "--goal '100% within 1s'", "--goal '100% within 0s'")
   with_tool(() => {
-    command = start_command("'steady 1 for 1s'")
+    command = start_command("'steady 1 for 1s' {goal}")
     command.close_output()
     expect command.wait_for_exit(1s) == 3
     expect command.stderr().starts_with("pacer: output was lost: ")

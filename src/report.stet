@@ -4,17 +4,23 @@ import time
 import unicode
 import ./breakdown { Breakdown }
 import ./pacing/curve { Curve }
+import ./pacing/goal { Score }
 import ./pacing/notation
 import ./pacing/pacing { Counts, Pacer }
 import ./pacing/ranking { Share }
 import ./simulation { Summary }
 
 pub fn text(pacer: Pacer, summary: Summary, breakdown: Breakdown) -> Text {
-  sections = [
+  var sections: List<Text> = [
     counts_table(pacer.curve, summary.counts, breakdown),
     responses_table(summary),
     percentiles_table(pacer),
   ]
+
+  scores = pacer.scores()
+  if not scores.is_empty() {
+    sections.push(scores.map(score => goal_line(score)).join(""))
+  }
 
   sections.join("\n")
 }
@@ -71,4 +77,9 @@ fn percentiles_row(label: Str, pacer: Pacer, stretch: Int?) -> List<Text> {
   }
 
   cells
+}
+
+fn goal_line(score: Score) -> Text {
+  good = "{score.good.with_commas()} of {score.covered.with_commas()} good"
+  "{notation.format_goal(score.goal)}: {score.verdict.name}, {good}\n"
 }

@@ -4,6 +4,7 @@ part simulation_lemmas
 
 import ./breakdown { Breakdown }
 import ./pacing/curve as curves { Curve }
+import ./pacing/goal { Goal }
 import ./pacing/pacing { Counts, Decision, Limits, Outcome, Pacer, Request }
 import ./scenario { Scenario }
 
@@ -62,8 +63,13 @@ spec fn Simulation.steps_left(self) -> Int {
 }
 
 // Runs the whole curve, and then lets the requests that are in flight finish. The pacer that
-// it returns has the failures and the percentiles.
-pub fn run(curve: Curve, limits: Limits, scenario: Scenario) -> (Summary, Breakdown, Pacer) {
+// it returns has the failures, the percentiles and the goals' scores.
+pub fn run(
+  curve: Curve,
+  limits: Limits,
+  scenario: Scenario,
+  goals: [Goal] = [],
+) -> (Summary, Breakdown, Pacer) {
   // Each row adds up to what the curve scheduled, and each column to its total.
   claim result.0.counts.total() == curve.arrivals()
   claim result.1.follows(curve) and result.1.adds_up_to(result.0.counts)
@@ -76,7 +82,7 @@ pub fn run(curve: Curve, limits: Limits, scenario: Scenario) -> (Summary, Breakd
   claim never panics
   claim terminates
 
-  var simulation = Simulation.new(curve, limits)
+  var simulation = Simulation.new(curve, limits, goals)
   while simulation.step(scenario).action is not :done {
     decreases simulation.steps_left()
   }
@@ -102,8 +108,8 @@ pub fn run(curve: Curve, limits: Limits, scenario: Scenario) -> (Summary, Breakd
   )
 }
 
-fn Simulation.new(curve: Curve, limits: Limits) -> Simulation {
-  Simulation { pacer: Pacer.new(curve, limits), breakdown: Breakdown.new(curve) }
+fn Simulation.new(curve: Curve, limits: Limits, goals: [Goal] = []) -> Simulation {
+  Simulation { pacer: Pacer.new(curve, limits, goals), breakdown: Breakdown.new(curve) }
 }
 
 // Asks the pacer for its next decision, and carries that out.

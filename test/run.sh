@@ -20,6 +20,12 @@ expect_line 'total +3,154 +3,154 +0 +0'
 "$PROGRAM" 'steady 1000000000 for 99y, ramp 1000000000 to 0 for 1y' --stall 0s..100y > out
 expect_line 'total +3,137,832,000,000,000,000 +0 +3,137,832,000,000,000,000 +0'
 
+# The most arrivals that a goal can cover. Only the hundred that start after the stall are good.
+code=0
+"$PROGRAM" 'steady 1000000000 for 100y' --stall 0s..100y --goal '0.0001% within 1s' > out || code=$?
+[ "$code" = 1 ] || { echo "expected exit code 1, but got $code"; exit 1; }
+expect_line '0.0001% within 1s: broken, 100 of 3,153,600,000,000,000,000 good'
+
 # The run in the README. A seed has to give the same response times in every later build.
 "$PROGRAM" 'ramp 0 to 100 for 10s, steady 100 for 1m, pause for 5s' \
   --response 20ms..80ms --max-in-flight 50 --slowdown 30s..40s --stall 5s..6s > out
