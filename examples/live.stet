@@ -1,10 +1,11 @@
 // A load test on the real clock, with a task for each request. Put your own request in `send`.
 import tasks
 import ../src/pacing/notation
-import ../src/pacing/pacing { Counts, Limits, Pacer, Request }
+import ../src/pacing/pacing { Limits, Outcome, Pacer, Request }
+import ../src/pacing/ranking { Share }
 
 // The tasks share one pacer through this port.
-shared port Pace = Run { try_start, finish, stop, is_stopped, counts }
+shared port Pace = Run { try_start, finish, stop, is_stopped, snapshot }
 
 type Run { pacer: Pacer }
 
@@ -14,8 +15,8 @@ fn Run.try_start(edit self, now: Duration) -> pacing.Decision {
   @pacer.try_start(now) catch misuse { panic("{misuse}") }
 }
 
-fn Run.finish(edit self, number: Int, now: Duration) {
-  @pacer.finish(number, now) catch misuse { panic("{misuse}") }
+fn Run.finish(edit self, number: Int, now: Duration, outcome: Outcome) {
+  @pacer.finish(number, now, outcome) catch misuse { panic("{misuse}") }
 }
 
 fn Run.stop(edit self, now: Duration) {
@@ -24,14 +25,20 @@ fn Run.stop(edit self, now: Duration) {
 }
 
 fn Run.is_stopped(self) -> Bool { @pacer.is_stopped }
-fn Run.counts(self) -> Counts { @pacer.counts }
+fn Run.snapshot(self) -> Pacer { @pacer }
 
 // A request's place, which is freed however its task ends. The pool carries on after a panic, so
-// otherwise that request would count toward the limit for the rest of the run.
-unique type Place { number: Int, began: MonotonicTime } cleanup report_finish(number, began)
+// otherwise that request would count toward the limit for the rest of the run. It's then a failure.
+unique type Place { number: Int, began: MonotonicTime }
+  cleanup report_finish(number, began, :failure)
 
-fn report_finish(number: Int, began: MonotonicTime) {
-  Pace.finish(number, Clock.monotonic() - began)
+fn Place.finish(take self, outcome: Outcome) {
+  report_finish(@number, @began, outcome)
+  @cancel_cleanup()
+}
+
+fn report_finish(number: Int, began: MonotonicTime, outcome: Outcome) {
+  Pace.finish(number, Clock.monotonic() - began, outcome)
 }
 
 // Whichever task first notices that the run is over calls this. Later calls change no count.
@@ -59,11 +66,12 @@ fn next_request(began: MonotonicTime) -> tasks.Next<Request> {
   :done
 }
 
-fn send_requests(began: MonotonicTime, send: concurrent fn(Request)) {
+fn send_requests(began: MonotonicTime, send: concurrent fn(Request) -> Outcome) {
   // The pool has no limit of its own, which would make arrivals wait for responses.
   tasks.workers(max_tasks: tasks.unlimited, next: () => next_request(began), work: request => {
-    _place = Place { number: request.number, began }
-    send(request)
+    place = Place { number: request.number, began }
+    outcome = send(request)
+    place.finish(outcome)
   })
 
   stop_run(began)  // A request may have canceled the pool alone, which no other task would notice.
@@ -76,18 +84,39 @@ fn stop_when_canceled(began: MonotonicTime) {
 }
 
 // A cancel or a deadline ends the run early. It still waits for the requests that are in flight.
-pub fn load_test(take pacer: Pacer, send: concurrent fn(Request)) -> Counts {
+// `send` says whether its request succeeded. The pacer that's returned has the results.
+pub fn load_test(take pacer: Pacer, send: concurrent fn(Request) -> Outcome) -> Pacer {
   began = Clock.monotonic()
   with Pace = Run { pacer } {
     _ = tasks.all(() => send_requests(began, send), () => stop_when_canceled(began))
-    Pace.counts()
+    Pace.snapshot()
   }
+}
+
+// A response that was cut short by a cancel or a deadline is a failure, and not a quick success.
+fn pretend_to_send() -> Outcome {
+  if tasks.sleep(300ms) is :woke { :success } else { :failure }
+}
+
+fn describe(pacer: Pacer) -> Text {
+  counts = pacer.counts
+  missed = "{counts.late} late, {counts.at_limit} at the limit, {counts.stopped} stopped"
+  var text = "{counts.started} started, {missed}\n{pacer.failures()} failed"
+  for percent in [50, 90, 99] {
+    if pacer.percentile(Share(percent)) is some(found) { text.add("\n{percent}%: {found}") }
+  }
+
+  for score in pacer.scores() {
+    text.add("\n{notation.format_goal(score.goal)}: {score.verdict.name}")
+  }
+
+  text
 }
 
 fn main() {
   curve = notation.parse("ramp 0 to 100 for 1s, steady 100 for 1s")
   limits = Limits { tolerance: 20ms, max_in_flight: 25 }
-  counts = load_test(Pacer.new(curve, limits), _ => { _ = tasks.sleep(300ms) })
-  missed = "{counts.late} late, {counts.at_limit} at the limit, {counts.stopped} stopped"
-  Console.print("{counts.started} started, {missed}")
+  goal = notation.parse_goal("80% within 500ms")
+  pacer = load_test(Pacer.new(curve, limits, [goal]), _ => pretend_to_send())
+  Console.print(describe(pacer))
 }

@@ -1,5 +1,14 @@
 import sim
 import ../src/pacing/curve { Curve }
+import ../src/pacing/pacing { Counts }
+
+// The counts of a run in which every request succeeds, unless it panics.
+fn run_counts(take pacer: Pacer, send: concurrent fn(Request)) -> Counts {
+  load_test(pacer, request => {
+    send(request)
+    :success
+  }).counts
+}
 
 shared port Site = Visitors { enter, leave, peak, served }
 
@@ -19,7 +28,7 @@ test "with requests running at once, the limit holds and every arrival is counte
     with Site = Visitors {} {
   limits = Limits { tolerance: 20ms, max_in_flight: 3 }
   simulate(() => {
-    counts = load_test(Pacer.new(notation.parse("steady 20 for 1s"), limits), request => {
+    counts = run_counts(Pacer.new(notation.parse("steady 20 for 1s"), limits), request => {
       Site.enter(request.number)
       _ = tasks.sleep((1 + request.number % 4) * 100ms)
       Site.leave()
@@ -34,14 +43,16 @@ test "with requests running at once, the limit holds and every arrival is counte
 test "responses that take an hour don't hold up the next request" {
   limits = Limits { tolerance: 2ms, max_in_flight: 100 }
   counts =
-    load_test(Pacer.new(notation.parse("steady 20 for 5s"), limits), _ => { _ = tasks.sleep(1h) })
+    run_counts(Pacer.new(notation.parse("steady 20 for 5s"), limits), _ => { _ = tasks.sleep(1h) })
   expect counts == Counts { started: 100 }
 }
 
 test "the pool has no limit of its own, even with thousands of requests in flight" {
   limits = Limits { tolerance: 2ms, max_in_flight: 5000 }
-  counts =
-    load_test(Pacer.new(notation.parse("steady 100 for 50s"), limits), _ => { _ = tasks.sleep(1h) })
+  counts = run_counts(Pacer.new(notation.parse("steady 100 for 50s"), limits), _ => {
+    _ = tasks.sleep(1h)
+  })
+
   expect counts == Counts { started: 5000 }
 }
 
@@ -49,7 +60,7 @@ test "each request is sent at its time, and its response frees its place" {
   // Arrivals are 50ms apart, so the one place is free again for every third.
   limits = Limits { tolerance: 2ms, max_in_flight: 1 }
   began = Clock.monotonic()
-  counts = load_test(Pacer.new(notation.parse("steady 20 for 3s"), limits), request => {
+  counts = run_counts(Pacer.new(notation.parse("steady 20 for 3s"), limits), request => {
     expect request.number % 3 == 1 and request.due == request.number * 50ms - 25ms
     expect request.due <= Clock.monotonic() - began <= request.due + 2ms
     _ = tasks.sleep(120ms)
@@ -61,7 +72,7 @@ test "each request is sent at its time, and its response frees its place" {
 test "nothing comes between a sleep and the next try" {
   sim.set_max_delay(0s)
   limits = Limits { tolerance: 0s, max_in_flight: 1 }
-  expect load_test(Pacer.new(notation.parse("steady 500 for 1s"), limits), _ => {})
+  expect run_counts(Pacer.new(notation.parse("steady 500 for 1s"), limits), _ => {})
     == Counts { started: 500 }
 }
 
@@ -69,7 +80,7 @@ test "a request that holds the core makes the next ones late, and no burst follo
   // The core is held from 25ms to 525ms, when arrival 11 is due.
   limits = Limits { tolerance: 5ms, max_in_flight: 100 }
   began = Clock.monotonic()
-  counts = load_test(Pacer.new(notation.parse("steady 20 for 1s"), limits), request => {
+  counts = run_counts(Pacer.new(notation.parse("steady 20 for 1s"), limits), request => {
     expect Clock.monotonic() - began <= request.due + 5ms
     if request.number == 1 { Timer.block_core(500ms) }
   })
@@ -80,11 +91,59 @@ test "a request that holds the core makes the next ones late, and no burst follo
 test "a request that panics frees its place" {
   sim.allow_panics(1)
   limits = Limits { tolerance: 2ms, max_in_flight: 1 }
-  counts = load_test(Pacer.new(notation.parse("steady 20 for 1s"), limits), request => {
+  counts = run_counts(Pacer.new(notation.parse("steady 20 for 1s"), limits), request => {
     if request.number == 3 { panic("a bug in the tester's request") }
   })
 
   expect counts == Counts { started: 20 }
+}
+
+fn pacer_with_goal(curve: Str, goal: Str) -> Pacer {
+  limits = Limits { tolerance: 20ms, max_in_flight: 100 }
+  Pacer.new(notation.parse(curve), limits, [notation.parse_goal(goal)])
+}
+
+test "the sender says whether its request succeeded, and a panic is a failure" {
+  sim.set_max_delay(0s)
+  sim.allow_panics(2)
+  pacer = load_test(pacer_with_goal("steady 10 for 1s", "70% within 250ms"), request => {
+    _ = tasks.sleep(250ms)
+    if request.number is 3 | 10 { panic("a bug in the tester's request") }
+    if request.number == 5 { :failure } else { :success }
+  })
+
+  expect pacer.counts == Counts { started: 10 } and pacer.failures() == 3
+  expect pacer.percentile(70) == :waited(250ms) and pacer.percentile(71) == :unanswered
+  expect pacer.scores()[0].verdict == :met
+}
+
+test "in any order of tasks, requests that end together are each counted once" {
+  sim.set_max_delay(0s)
+  simulate(only: [], () => {
+    pacer = load_test(pacer_with_goal("steady 10 for 600ms", "60% within 1s"), request => {
+      _ = tasks.sleep(1s - request.started)
+      if request.number % 2 == 0 { :failure } else { :success }
+    })
+
+    expect pacer.failures() == 3 and pacer.percentile(50) == :waited(950ms)
+    expect pacer.scores()[0].good == 3 and pacer.scores()[0].verdict == :broken
+  })
+}
+
+test "a response that's cut short by the deadline is a failure, and the goal is decided" {
+  sim.set_max_delay(0s)
+  pacer = tasks.limit_waits(1s, () => {
+    load_test(pacer_with_goal("steady 10 for 1m", "71% within 1s"), _ => pretend_to_send())
+  })
+
+  expect describe(pacer) == """
+    10 started, 0 late, 0 at the limit, 0 stopped
+    3 failed
+    50%: 300ms
+    90%: unanswered
+    99%: unanswered
+    71% within 1s: broken
+    """
 }
 
 // A generator that's short of CPU. Each reading of the clock holds the core for a millisecond.
@@ -102,7 +161,7 @@ BusyCore is Clock {
 test "responses still free their places when a try takes as long as the gap between arrivals" {
   limits = Limits { tolerance: 20ms, max_in_flight: 2 }
   with Clock = BusyCore {} {
-    counts = load_test(Pacer.new(notation.parse("steady 1000 for 1s"), limits), _ => {
+    counts = run_counts(Pacer.new(notation.parse("steady 1000 for 1s"), limits), _ => {
       _ = tasks.sleep(100ms)
     })
 
@@ -125,7 +184,7 @@ fn counts_after_pause(pause: Str, extra: Thousandths) -> Counts {
   sim.set_max_delay(0s)
   curve = notation.parse("pause for {pause}, steady 0.1 for 30s, steady 100 for 100ms")
   with Timer = Oversleeper { extra } {
-    load_test(Pacer.new(curve, Limits { tolerance: 2ms, max_in_flight: 1 }), _ => {})
+    run_counts(Pacer.new(curve, Limits { tolerance: 2ms, max_in_flight: 1 }), _ => {})
   }
 }
 
@@ -149,7 +208,7 @@ test "a pause may be longer than `forever`" {
 
 test "a run ends at its caller's deadline" {
   pacer = Pacer.new(notation.parse("steady 20 for 1m"), Limits { tolerance: 2ms, max_in_flight: 1 })
-  expect tasks.within(1s, () => load_test(pacer, _ => {})) == :cut_short(Counts { started: 20 })
+  expect tasks.within(1s, () => run_counts(pacer, _ => {})) == :cut_short(Counts { started: 20 })
 }
 
 fn counts_by_deadline(send: concurrent fn(Request)) -> Counts {
@@ -157,7 +216,7 @@ fn counts_by_deadline(send: concurrent fn(Request)) -> Counts {
   limits = Limits { tolerance: 20ms, max_in_flight: 100 }
   pacer = Pacer.new(notation.parse("steady 20 for 1m"), limits)
   :cut_short(counts) =
-    tasks.within(1s, () => load_test(pacer, send)) else panic("it ran to its end")
+    tasks.within(1s, () => run_counts(pacer, send)) else panic("it ran to its end")
   counts
 }
 
@@ -197,7 +256,7 @@ test "nor does waiting for them after a freeze" {
 test "a request that cancels its pool ends the run" {
   sim.set_max_delay(0s)
   limits = Limits { tolerance: 20ms, max_in_flight: 100 }
-  counts = load_test(Pacer.new(notation.parse("steady 20 for 1m"), limits), request => {
+  counts = run_counts(Pacer.new(notation.parse("steady 20 for 1m"), limits), request => {
     if request.number == 5 {
       Timer.block_core(2s)
       tasks.cancel_siblings()
@@ -209,7 +268,7 @@ test "a request that cancels its pool ends the run" {
 
 test "a run is whole if its deadline interrupted nothing" {
   pacer = Pacer.new(notation.parse("steady 2 for 1s"), Limits { tolerance: 2ms, max_in_flight: 2 })
-  expect tasks.within(1s, () => load_test(pacer, _ => wait_regardless(3s)))
+  expect tasks.within(1s, () => run_counts(pacer, _ => wait_regardless(3s)))
     == :whole(Counts { started: 2 })
 }
 
@@ -246,7 +305,7 @@ fn EarlyEnd.run(self, curve: Curve) -> (Counts, Duration) {
   limits = Limits { tolerance: @tolerance * 5ms, max_in_flight: @max_in_flight }
   began = Clock.monotonic()
   tasks.all(
-    () => load_test(Pacer.new(curve, limits), request => {
+    () => run_counts(Pacer.new(curve, limits), request => {
       expect not tasks.is_canceled()
       Site.enter(request.number)
       @send(request)

@@ -7,7 +7,7 @@ import ../src/pacing/pacing { Limits, Pacer, Tolerance }
 // Even a quiet machine sometimes runs a program late, so one start in five may be missed.
 fn is_mostly_on_time(curve: Str, tolerance: Tolerance) -> Bool {
   pacer = Pacer.new(notation.parse(curve), Limits { tolerance, max_in_flight: 10 })
-  counts = live.load_test(pacer, _ => {})
+  counts = live.load_test(pacer, _ => :success).counts
   Console.print("{curve}, within {tolerance}: {counts.started} of {counts.total()} started")
   counts.missed() <= counts.total() / 5
 }
