@@ -5,12 +5,11 @@ must not panic
 import ./curve { max_arrivals }
 import ./ranking { Percentile }
 
-// The successes whose waits round up to `wait`.
-data Bucket { wait: Duration, count: Int } where 1 <= count <= max_arrivals
+const largest_micros = (Int.max_value() * 1us).micros()
 
-// Only rounded waits are kept, and there are at most 900 of those for each power of ten, so memory
-// levels off however many requests finish.
-internal type Tally { pub readonly failures: Int = 0, buckets: List<Bucket> = [] }
+// `by_wait` counts the successes by their rounded waits. There are at most 900 of those for each
+// power of ten, so memory levels off however many requests finish.
+internal type Tally { pub readonly failures: Int = 0, by_wait: Map<Duration, Int> = Map() }
   where 0 <= failures <= max_arrivals
 
 internal fn Tally.new() -> Tally { Tally {} }
@@ -20,30 +19,26 @@ internal fn Tally.add(edit self, wait: Duration?) {
   require @failures < max_arrivals
   claim @failures == old @failures + if wait is none { 1 } else { 0 }
 
-  exact = wait else {
-    @failures += 1
-    return
-  }
-
-  rounded = ranking.round_up(exact)
-  at = @buckets.partition_point(bucket => bucket.wait < rounded)
-  if at < @buckets.size and @buckets[at].wait == rounded {
-    @buckets[at].count += 1
-  } else {
-    @buckets.insert(at, Bucket { wait: rounded, count: 1 })
+  match wait {
+    some(exact) => @by_wait.get_or_insert(ranking.round_up(exact), 0) += 1
+    none => @failures += 1
   }
 }
 
+fn Tally.count_within(self, micros: Int) -> Int {
+  var total = 0
+  for wait, count in @by_wait {
+    if wait.micros() <= micros { total += count }
+  }
+
+  total
+}
+
 // Ranks count from 1, at the shortest wait. Any arrival that comes after the successes is
-// unanswered.
+// unanswered. The waits aren't kept in order, since that would slow every finish.
 internal fn Tally.at_rank(self, rank: Int) -> Percentile {
   require rank >= 1
 
-  var left = rank
-  for bucket in @buckets {
-    if left <= bucket.count { return :waited(bucket.wait) }
-    left -= bucket.count
-  }
-
-  :unanswered
+  if @count_within(largest_micros) < rank { return :unanswered }
+  :waited(largest_micros.partition_point(micros => @count_within(micros) < rank) * 1us)
 }

@@ -9,5 +9,5 @@ test "waits are ranked in whatever order they come, and a failure has no wait" {
 test "memory levels off, though no two waits are the same" {
   var tally = Tally.new()
   for micros in 0..=100_000 { tally.add(micros * 1us) }
-  expect tally.buckets.size == 1001 + 900 + 900
+  expect tally.by_wait.size == 1001 + 900 + 900
 }
