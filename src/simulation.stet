@@ -78,6 +78,9 @@ pub fn run(
   // It never stops early, so the summary needs no column for that reason.
   claim result.0.counts.stopped == 0 and every row in result.1.rows { row.counts.stopped == 0 }
 
+  // No goal is left undecided, so a run that broke none has met them all.
+  claim every score in result.2.scores() { score.verdict is not :undecided }
+
   claim result.0.peak_in_flight <= limits.max_in_flight
   claim never panics
   claim terminates

@@ -63,11 +63,22 @@ pub fn Curve.has_part(self, position: Int?) -> Bool {
   if position is some(index) { 0 <= index < @stretches.size } else { true }
 }
 
-// The position of the stretch that a due time is in. Where two meet, it's the earlier one.
+// Where two stretches meet, a due time is in the earlier one.
+pub spec fn Curve.is_in_part(self, due: Duration, position: Int?) -> Bool {
+  index = position else return true
+  0 <= index < @stretches.size
+    and micros_of(@stretches[..index]) < due.micros() <= micros_of(@stretches[..index + 1])
+}
+
+// The position of the stretch that a due time is in.
 internal fn Curve.stretch_at(self, due: Duration) -> Int {
   require 0s < due <= @length()
   claim 0 <= result < @stretches.size
-  claim micros_of(@stretches[..result]) < due.micros() <= micros_of(@stretches[..result + 1])
+  claim every index in 0..@stretches.size { (index == result) == @is_in_part(due, index) }
+
+  prove every i in 0..@marks.size {
+    every j in i..@marks.size { @marks[i].micros <= @marks[j].micros }
+  }
 
   @marks.partition_point(mark => mark.micros < due.micros()) - 1
 }
@@ -106,8 +117,17 @@ pub fn Curve.arrivals(self) -> Int {
 // How many of the first `count` arrivals are due in a part of the curve.
 internal fn Curve.arrivals_among(self, count: Int, position: Int?) -> Int {
   require count >= 0, @has_part(position)
+  claim result >= 0
+  claim result
+    == if position is some(index) {
+      min(count, @arrivals_by(micros_of(@stretches[..index + 1]) * 1us))
+        - min(count, @arrivals_by(micros_of(@stretches[..index]) * 1us))
+    } else {
+      count
+    }
 
   index = position else return count
+  proof arrivals_never_fall(self, @marks[index].micros * 1us, @marks[index + 1].micros * 1us)
   earlier = @arrivals_by(@marks[index].micros * 1us)
   last = @arrivals_by(@marks[index + 1].micros * 1us)
   min(count, last) - min(count, earlier)

@@ -7,8 +7,8 @@ pub module
 must not panic
 
 import ./curve as curves { Curve }
-import ./goal { Goal, Score }
-import ./ranking { Percentile, Share }
+import ./goal { Goal, Score, Verdict }
+import ./ranking { Percentile, Share, whole_share }
 import ./tally { Tally }
 
 pub type Tolerance = Duration where it >= 0s, "can't be negative"
@@ -94,7 +94,7 @@ pub Misuse is Shown {
   fn text(self) -> Text { @message }
 }
 
-data Progress { goal: Goal, good: Int = 0 }
+internal data Progress { goal: Goal, good: Int = 0 }
 
 // Arrivals are counted in order, so those that are counted are the ones from 1 to `counts.total()`.
 pub type Pacer {
@@ -107,7 +107,7 @@ pub type Pacer {
   pub readonly is_stopped: Bool = false,
   whole_run: Tally,
   by_stretch: List<Tally>,
-  by_goal: List<Progress>,
+  internal readonly by_goal: List<Progress>,
 }
   claim @counts.total() <= @curve.arrivals_by(@latest) and @latest >= 0s
   claim @next_due == if @is_stopped { none } else { @curve.due_time(@counts.total() + 1) }
@@ -118,6 +118,9 @@ pub type Pacer {
 
   claim every _, request in @in_flight { request.due <= @curve.length() }
   claim @by_stretch.size == @curve.stretches.size
+  claim @whole_run.finishes() == @counts.started - @in_flight.size
+  claim every each in @by_stretch { each.finishes() <= @counts.started - @in_flight.size }
+  claim every progress in @by_goal { 0 <= progress.good <= @counts.started - @in_flight.size }
 
   // Nothing that happens in a run changes its schedule or its limits.
   claim every method { identical(@curve, old @curve) and @limits == old @limits }
@@ -127,10 +130,51 @@ pub type Pacer {
     if old @is_stopped { @is_stopped and @counts == old @counts }
   }
 
+  // So is a verdict.
+  claim every method {
+    @by_goal.size == old @by_goal.size and every i, before in old @by_goal {
+      @by_goal[i].goal == before.goal
+        and ((old self).verdict_on(before) is :undecided
+          or @verdict_on(@by_goal[i]) == (old self).verdict_on(before))
+    }
+  }
+
+spec fn Pacer.covered(self) -> Int {
+  if @is_stopped { @counts.total() } else { @curve.arrivals() }
+}
+
+// The best that can happen is that all are good but those that have been missed or have finished.
+internal spec fn Pacer.verdict_on(self, progress: Progress) -> Verdict {
+  needed = progress.goal.share.units * @covered()
+  lost = @counts.total() - @in_flight.size - progress.good
+  if @covered() == 0 or (@covered() - lost) * whole_share < needed { return :broken }
+  if progress.good * whole_share >= needed { :met } else { :undecided }
+}
+
+// The successes in a part of the curve whose rounded waits are at most `limit`.
+internal spec fn Pacer.answered_within(self, limit: Duration, stretch: Int?) -> Int {
+  if @curve.has_part(stretch) { @tally_of(stretch).within(limit) } else { 0 }
+}
+
+internal spec fn Pacer.failed_in(self, stretch: Int?) -> Int {
+  if @curve.has_part(stretch) { @tally_of(stretch).failures } else { 0 }
+}
+
+spec fn Pacer.has_results_of(self, other: Pacer) -> Bool {
+  identical(@whole_run, other.whole_run)
+    and identical(@by_stretch, other.by_stretch)
+    and @by_goal == other.by_goal
+}
+
 pub fn Pacer.new(take curve: Curve, limits: Limits, goals: [Goal] = []) -> Pacer {
   claim identical(result.curve, old curve) and result.limits == limits
   claim result.counts == Counts {} and result.in_flight.is_empty() and result.latest == 0s
   claim not result.is_stopped
+  claim result.by_goal.size == goals.size
+    and every i, each in goals { result.by_goal[i] == Progress { goal: each } }
+  claim every stretch: Int?, limit: Duration {
+    result.failed_in(stretch) == 0 and result.answered_within(limit, stretch) == 0
+  }
 
   next_due = curve.due_time(1)
   by_stretch = List.filled(curve.stretches.size, Tally.new())
@@ -167,6 +211,7 @@ pub fn Pacer.try_start(edit self, now: Duration) -> Decision fails Misuse {
   claim if now < old @latest { fails :clock_went_back } else { succeeds }
   claim if fails { identical(self, old self) } else { @latest == now }
   claim if succeeds { result.accounts_for(old @counts, @counts) }
+  claim @has_results_of(old self)
   claim @is_stopped == old @is_stopped
   claim if succeeds and @is_stopped { result == Decision { action: :done } }
 
@@ -238,6 +283,7 @@ pub fn Pacer.stop(edit self, now: Duration) -> Leftovers fails Misuse {
   claim if now < old @latest { fails :clock_went_back } else { succeeds }
   claim if fails { identical(self, old self) } else { @latest == now and @is_stopped }
   claim if succeeds { result.accounts_for(old @counts, @counts) }
+  claim @has_results_of(old self)
   claim identical(@in_flight, old @in_flight)
 
   // The first stop leaves nothing that's due uncounted, and a later one misses nothing.
@@ -326,6 +372,7 @@ pub fn Pacer.finish(
     in_flight: @in_flight,
     whole_run: @whole_run,
     by_stretch: @by_stretch,
+    by_goal: @by_goal,
   })
 
   claim every other: Int {
@@ -338,24 +385,67 @@ pub fn Pacer.finish(
       and @in_flight.size == old @in_flight.size - 1
   }
 
+  // It's recorded once for the run and once for its own stretch, and then judged by each goal.
+  claim if succeeds and found is some(request) {
+    every stretch: Int? {
+      @failed_in(stretch)
+        == (old self).failed_in(stretch)
+          + Int(outcome is :failure and @curve.is_in_part(request.due, stretch))
+    }
+  }
+
+  claim if succeeds and found is some(request) {
+    every stretch: Int?, limit: Duration {
+      @answered_within(limit, stretch)
+        == (old self).answered_within(limit, stretch) + Int(
+          outcome is :success
+            and @curve.is_in_part(request.due, stretch)
+            and ranking.round_up(result) <= limit
+        )
+    }
+  }
+
+  claim if succeeds {
+    every i, before in old @by_goal {
+      @by_goal[i].good == before.good + Int(outcome is :success and result <= before.goal.time)
+    }
+  }
+
   request = @in_flight.get(number) else fail :not_in_flight
   if time < request.started { fail :clock_went_back }
   waited = time - request.due
   answered_after: Duration? = if outcome is :success { waited } else { none }
   @whole_run.add(answered_after)
   @by_stretch[@curve.stretch_at(request.due)].add(answered_after)
-  for edit progress in @by_goal {
-    if outcome is :success and waited <= progress.goal.time { progress.good += 1 }
+  if outcome is :success { count_success(edit @by_goal, waited) }
+  @in_flight.swap_remove(number)
+  proof curves.due_times_match_arrivals(@curve, 1, @latest)
+  prove @covered() == (old self).covered() and @covered() >= @counts.total()
+  prove every i, before in old @by_goal {
+    (old self).verdict_on(before) is :undecided
+      or @verdict_on(@by_goal[i]) == (old self).verdict_on(before)
   }
 
-  @in_flight.swap_remove(number)
   waited
+}
+
+fn count_success(edit by_goal: [Progress], wait: Duration) {
+  proved require every progress in by_goal { progress.good < curves.max_arrivals }
+  claim every i, before in old by_goal {
+    by_goal[i].goal == before.goal
+      and by_goal[i].good == before.good + Int(wait <= before.goal.time)
+  }
+
+  for edit progress in by_goal {
+    if wait <= progress.goal.time { progress.good += 1 }
+  }
 }
 
 // How many requests have failed in the whole run, or among those that were due in one stretch.
 // `stretch` is a position in `curve.stretches`.
 pub fn Pacer.failures(self, stretch: Int? = none) -> Int {
   require @curve.has_part(stretch)
+  claim result == @failed_in(stretch)
 
   @tally_of(stretch).failures
 }
@@ -365,6 +455,16 @@ pub fn Pacer.failures(self, stretch: Int? = none) -> Int {
 // run, or the stretch if one is given, has no arrivals counted.
 pub fn Pacer.percentile(self, share: Share, stretch: Int? = none) -> Percentile? {
   require @curve.has_part(stretch)
+
+  spec ranked = @curve.arrivals_among(@counts.total(), stretch)
+
+  claim (result is none) == (ranked == 0)
+
+  // It's within a limit exactly when its share of the arrivals are.
+  claim every limit: Duration {
+    ranking.is_within(result, limit)
+      == (ranked > 0 and @answered_within(limit, stretch) * whole_share >= share.units * ranked)
+  }
 
   // The unanswered are all the arrivals that the tally has no wait for, so a miss costs nothing
   // here.
@@ -381,13 +481,27 @@ fn Pacer.tally_of(self, stretch: Int?) -> read Tally {
 
 // How each goal stands, in the order that they were given. A goal covers all of the curve's
 // arrivals, or after a stop, those that were due by then.
-pub fn Pacer.scores(self) -> List<Score> { @by_goal.map(progress => @score_of(progress)) }
+pub fn Pacer.scores(self) -> List<Score> {
+  claim result.size == @by_goal.size
+  claim every i, progress in @by_goal {
+    result[i].goal == progress.goal
+      and result[i].good == progress.good
+      and result[i].covered == @covered()
+      and result[i].verdict == @verdict_on(progress)
+  }
 
-fn Pacer.score_of(self, progress: Progress) -> Score {
+  // Once the run is over and nothing is in flight, every goal is decided.
+  claim if (@is_stopped or @counts.total() == @curve.arrivals()) and @in_flight.is_empty() {
+    every score in result { score.verdict is not :undecided }
+  }
+
+  proof curves.due_times_match_arrivals(@curve, 1, @latest)
   covered = if @is_stopped { @counts.total() } else { @curve.arrivals() }
 
   // A request in flight might be good however old it is, since its finish can be reported late.
   pending = @in_flight.size + (covered - @counts.total())
-  verdict = goal.judge(progress.goal.share, progress.good, pending, covered)
-  Score { goal: progress.goal, verdict, good: progress.good, covered }
+  @by_goal.map(progress => {
+    verdict = goal.judge(progress.goal.share, progress.good, pending, covered)
+    Score { goal: progress.goal, verdict, good: progress.good, covered }
+  })
 }

@@ -5,19 +5,38 @@ must not panic
 import ./curve { max_arrivals }
 import ./ranking { Percentile }
 
-const largest_micros = (Int.max_value() * 1us).micros()
+const longest = Int.max_value() * 1us  // This is clamped to the largest Duration.
 
 // `by_wait` counts the successes by their rounded waits. There are at most 900 of those for each
 // power of ten, so memory levels off however many requests finish.
 internal type Tally { pub readonly failures: Int = 0, by_wait: Map<Duration, Int> = Map() }
-  where 0 <= failures <= max_arrivals
+  claim @failures >= 0 and @failures + @by_wait.values().sum() <= max_arrivals
+  claim every wait, count in @by_wait { wait >= 0s and count >= 0 }
 
-internal fn Tally.new() -> Tally { Tally {} }
+internal spec fn Tally.finishes(self) -> Int { @failures + @by_wait.values().sum() }
+
+// The successes whose rounded waits are at most `limit`.
+internal spec fn Tally.within(self, limit: Duration) -> Int {
+  @by_wait.entry_list().sum(entry => if entry.key <= limit { entry.value } else { 0 })
+}
+
+internal fn Tally.new() -> Tally {
+  claim result.finishes() == 0 and result.failures == 0
+  claim every limit: Duration { result.within(limit) == 0 }
+
+  Tally {}
+}
 
 // `wait` is none for a request that failed.
 internal fn Tally.add(edit self, wait: Duration?) {
-  require @failures < max_arrivals
+  proved require @finishes() < max_arrivals and (wait else 0s) >= 0s
+  claim @finishes() == (old self).finishes() + 1
   claim @failures == old @failures + if wait is none { 1 } else { 0 }
+  claim every limit: Duration {
+    @within(limit)
+      == (old self).within(limit)
+        + if wait is some(exact) and ranking.round_up(exact) <= limit { 1 } else { 0 }
+  }
 
   match wait {
     some(exact) => @by_wait.get_or_insert(ranking.round_up(exact), 0) += 1
@@ -25,10 +44,14 @@ internal fn Tally.add(edit self, wait: Duration?) {
   }
 }
 
-fn Tally.count_within(self, micros: Int) -> Int {
+fn Tally.count_within(self, limit: Duration) -> Int {
+  claim result == @within(limit)
+
   var total = 0
   for wait, count in @by_wait {
-    if wait.micros() <= micros { total += count }
+    invariant 0 <= total and total + _rest.entry_list().sum(entry => entry.value) <= max_arrivals
+
+    if wait <= limit { total += count }
   }
 
   total
@@ -38,7 +61,8 @@ fn Tally.count_within(self, micros: Int) -> Int {
 // unanswered. The waits aren't kept in order, since that would slow every finish.
 internal fn Tally.at_rank(self, rank: Int) -> Percentile {
   require rank >= 1
+  claim every limit: Duration { ranking.is_within(result, limit) == (@within(limit) >= rank) }
 
-  if @count_within(largest_micros) < rank { return :unanswered }
-  :waited(largest_micros.partition_point(micros => @count_within(micros) < rank) * 1us)
+  if @count_within(longest) < rank { return :unanswered }
+  :waited(longest.micros().partition_point(micros => @count_within(micros * 1us) < rank) * 1us)
 }
