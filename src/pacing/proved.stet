@@ -3,16 +3,23 @@
 // records.
 
 import ./curve as curves { Curve }
-import ./pacing { Limits, Miss, Pacer, Request }
+import ./goal { Goal }
+import ./pacing { Limits, Miss, Outcome, Pacer, Request }
+import ./ranking { Share, whole_share }
 
-pub type Call = try_start(now: Duration) | finish(number: Int, time: Duration) | stop(now: Duration)
+pub type Call =
+  | try_start(now: Duration)
+  | finish(number: Int, time: Duration, outcome: Outcome)
+  | stop(now: Duration)
+
+pub data Finish { number: Int, due: Duration, wait: Duration, outcome: Outcome }
 
 // All that the caller has been told: what to send, what was missed, which finishes were accepted,
 // and the time of the first stop that was.
 pub data Told {
   starts: List<Request> = [],
   misses: List<Miss> = [],
-  finishes: List<Int> = [],
+  finishes: List<Finish> = [],
   stopped_at: Duration? = none,
 }
 
@@ -27,8 +34,39 @@ spec fn Told.starts_between(self, from: Duration, until: Duration) -> Int {
   @starts.count(request => from <= request.started <= until)
 }
 
+spec fn Told.failures(self, curve: Curve, stretch: Int?) -> Int {
+  @finishes.count(each => each.outcome is :failure and curve.is_in_part(each.due, stretch))
+}
+
+spec fn Told.good(self, longest: Duration) -> Int {
+  @finishes.count(each => each.outcome is :success and each.wait <= longest)
+}
+
+spec fn Told.rounded_within(self, curve: Curve, stretch: Int?, limit: Duration) -> Int {
+  @finishes.count(
+    each => each.outcome is :success
+      and curve.is_in_part(each.due, stretch)
+      and each.wait >= 0s
+      and ranking.round_up(each.wait) <= limit
+  )
+}
+
+// The pacer's results are those of the finishes that it accepted.
+spec fn Told.matches(self, pacer: Pacer) -> Bool {
+  (every stretch: Int? { pacer.failed_in(stretch) == @failures(pacer.curve, stretch) })
+    and (every stretch: Int?, limit: Duration {
+      pacer.answered_within(limit, stretch) == @rounded_within(pacer.curve, stretch, limit)
+    })
+    and every progress in pacer.by_goal { progress.good == @good(progress.goal.time) }
+}
+
 // Makes the calls on a new pacer, and carries on after any that's refused.
-pub fn make_calls(curve: Curve, limits: Limits, calls: [Call]) -> (Pacer, Told) {
+pub fn make_calls(
+  curve: Curve,
+  limits: Limits,
+  calls: [Call],
+  goals: [Goal] = [],
+) -> (Pacer, Told) {
   spec counts = result.0.counts
   spec told_so_far = result.1
 
@@ -57,7 +95,21 @@ pub fn make_calls(curve: Curve, limits: Limits, calls: [Call]) -> (Pacer, Told) 
     }
   }
 
-  var pacer = Pacer.new(curve, limits), told = Told {}
+  // Failures, percentiles and goals go by each request's one finish, and its wait from when it was
+  // due.
+  claim identical(result.0.curve, curve) and told_so_far.matches(result.0)
+  claim result.0.by_goal.size == goals.size
+    and every i, each in goals { result.0.by_goal[i].goal == each }
+  claim every each in told_so_far.finishes {
+    curve.due_time(each.number) == each.due and each.wait >= 0s
+  }
+
+  claim every number: Int {
+    told_so_far.finishes.count(each => each.number == number) + Int(result.0.in_flight.has(number))
+      == told_so_far.starts.count(request => request.number == number)
+  }
+
+  var pacer = Pacer.new(curve, limits, goals), told = Told {}
   for call in calls {
     invariant every number: Int {
       told.mentions(number) == if 1 <= number <= pacer.counts.total() { 1 } else { 0 }
@@ -79,6 +131,19 @@ pub fn make_calls(curve: Curve, limits: Limits, calls: [Call]) -> (Pacer, Told) 
       )
     }
 
+    invariant identical(pacer.curve, curve) and told.matches(pacer)
+    invariant pacer.by_goal.size == goals.size
+      and every i, each in goals { pacer.by_goal[i].goal == each }
+    invariant every number, request in pacer.in_flight { curve.due_time(number) == request.due }
+    invariant every each in told.finishes {
+      curve.due_time(each.number) == each.due and each.wait >= 0s
+    }
+
+    invariant every number: Int {
+      told.finishes.count(each => each.number == number) + Int(pacer.in_flight.has(number))
+        == told.starts.count(request => request.number == number)
+    }
+
     match call {
       :try_start(now) => {
         decision = pacer.try_start(now) catch _ { continue }
@@ -94,9 +159,9 @@ pub fn make_calls(curve: Curve, limits: Limits, calls: [Call]) -> (Pacer, Told) 
           told.starts.push(request)
         }
       }
-      :finish(number, time) => {
-        pacer.finish(number, time) catch _ { continue }
-        told.finishes.push(number)
+      :finish(number, time, outcome) => {
+        wait = pacer.finish(number, time, outcome) catch _ { continue }
+        told.finishes.push(Finish { number, due: time - wait, wait, outcome })
       }
       :stop(now) => {
         leftovers = pacer.stop(now) catch _ { continue }

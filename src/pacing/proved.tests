@@ -3,10 +3,10 @@ import ./notation
 test "a run goes on after a call that's refused" {
   calls: List<Call> = [
     :try_start(50ms),
-    :finish(2, 60ms),
+    :finish(2, 60ms, :success),
     :try_start(40ms),
     :try_start(400ms),
-    :finish(1, 400ms),
+    :finish(1, 400ms, :failure),
     :try_start(450ms),
   ]
 
@@ -17,7 +17,7 @@ test "a run goes on after a call that's refused" {
       Request { number: 5, due: 450ms, started: 450ms },
     ],
     misses: [Miss { first: 2, last: 4 }],
-    finishes: [1],
+    finishes: [Finish { number: 1, due: 50ms, wait: 350ms, outcome: :failure }],
   }
 }
 
