@@ -11,6 +11,7 @@ pub type LongestWait = Duration where it >= 0s, "can't be negative"
 // An arrival is good for a goal if it succeeded, and its exact wait was at most `time`.
 pub data Goal { share: Share, time: LongestWait }
 
+// From the worst to the best.
 pub type Verdict = broken | undecided | met
 
 // The goal covers `covered` arrivals, of which `good` are known to be good so far.

@@ -2,6 +2,8 @@
 // order. These claims are about what the caller is told and does, and not about the pacer's own
 // records.
 
+part proved_lemmas
+
 import ./curve as curves { Curve }
 import ./goal { Goal }
 import ./pacing { Limits, Miss, Outcome, Pacer, Request }
@@ -38,17 +40,18 @@ spec fn Told.failures(self, curve: Curve, stretch: Int?) -> Int {
   @finishes.count(each => each.outcome is :failure and curve.is_in_part(each.due, stretch))
 }
 
+spec fn Told.successes(self) -> [Finish] { @finishes.filter(each => each.outcome is :success) }
+
 spec fn Told.good(self, longest: Duration) -> Int {
   @finishes.count(each => each.outcome is :success and each.wait <= longest)
 }
 
+spec fn Finish.is_within(self, curve: Curve, stretch: Int?, limit: Duration) -> Bool {
+  curve.is_in_part(@due, stretch) and @wait >= 0s and ranking.round_up(@wait) <= limit
+}
+
 spec fn Told.rounded_within(self, curve: Curve, stretch: Int?, limit: Duration) -> Int {
-  @finishes.count(
-    each => each.outcome is :success
-      and curve.is_in_part(each.due, stretch)
-      and each.wait >= 0s
-      and ranking.round_up(each.wait) <= limit
-  )
+  @finishes.count(each => each.outcome is :success and each.is_within(curve, stretch, limit))
 }
 
 // The pacer's results are those of the finishes that it accepted.
@@ -183,4 +186,103 @@ pub fn make_calls(
   }
 
   (pacer, told)
+}
+
+// A percentile is the wait at its rank among all the arrivals that are counted, rounded up. If the
+// successes run out before that rank, it's unanswered.
+pub proof fn percentile_is_the_wait_at_its_rank(
+  curve: Curve,
+  limits: Limits,
+  calls: [Call],
+  goals: [Goal],
+  share: Share,
+  stretch: Int?,
+  wait: Duration,
+) {
+  require curve.has_part(stretch), wait >= 0s
+
+  spec run = make_calls(curve, limits, calls, goals)
+  spec rank = ranking.rank_of(share, curve.arrivals_among(run.0.counts.total(), stretch))
+  spec found = run.0.percentile(share, stretch)
+  spec answered =
+    run.1.finishes.filter(each => each.outcome is :success and curve.is_in_part(each.due, stretch))
+
+  claim if answered.size < rank { found == :unanswered }
+  claim if answered.count(each => each.wait < wait)
+      < rank
+      <= answered.count(each => each.wait <= wait) {
+    found == :waited(ranking.round_up(wait))
+  }
+
+  if found is some(:waited(limit)) {
+    prove ranking.is_within(found, limit)
+    prove rank <= run.1.rounded_within(curve, stretch, limit)
+    prove run.1.rounded_within(curve, stretch, limit) <= answered.size
+  }
+
+  spec rounded = ranking.round_up(wait)
+  prove every each in run.1.finishes {
+    if each.wait <= wait {
+      ranking.round_up(each.wait) <= rounded
+    } else {
+      ranking.round_up(each.wait) >= rounded
+    }
+  } by {
+    ranking.rounding_keeps_order(min(each.wait, wait), max(each.wait, wait))
+  }
+
+  prove run.1.rounded_within(curve, stretch, rounded) >= answered.count(each => each.wait <= wait)
+  prove run.1.rounded_within(curve, stretch, rounded - 1us)
+    <= answered.count(each => each.wait < wait)
+  prove ranking.is_within(found, rounded)
+    == (rank > 0 and run.1.rounded_within(curve, stretch, rounded) >= rank)
+}
+
+// Two runs have reached the same point, but the `lost` successes of the better one were missed or
+// failed in the worse. No percentile and no verdict is then better in the worse run.
+pub proof fn a_miss_or_a_failure_never_helps(
+  curve: Curve,
+  limits: Limits,
+  goals: [Goal],
+  better_calls: [Call],
+  worse_calls: [Call],
+  lost: [Finish],
+) {
+  spec better = make_calls(curve, limits, better_calls, goals)
+  spec worse = make_calls(curve, limits, worse_calls, goals)
+  spec differ_by_lost = worse.0.counts.total() == better.0.counts.total()
+    and worse.0.is_stopped == better.0.is_stopped
+    and worse.0.in_flight.size == better.0.in_flight.size
+    and is_permutation(better.1.successes(), worse.1.successes() + lost)
+
+  claim every share: Share, stretch: Int?, limit: Duration {
+    if differ_by_lost
+        and curve.has_part(stretch)
+        and ranking.is_within(worse.0.percentile(share, stretch), limit) {
+      ranking.is_within(better.0.percentile(share, stretch), limit)
+    }
+  }
+
+  claim if differ_by_lost {
+    every i in 0..goals.size {
+      Int(worse.0.scores()[i].verdict) <= Int(better.0.scores()[i].verdict)
+    }
+  }
+
+  prove every stretch: Int?, limit: Duration {
+    if differ_by_lost {
+      worse.1.rounded_within(curve, stretch, limit)
+        <= better.1.rounded_within(curve, stretch, limit)
+    }
+  } by {
+    if differ_by_lost {
+      fewer_are_within(better.1, worse.1, lost, curve, stretch, limit)
+    }
+  }
+
+  prove every longest: Duration {
+    if differ_by_lost { worse.1.good(longest) <= better.1.good(longest) }
+  } by {
+    if differ_by_lost { fewer_are_good(better.1, worse.1, lost, longest) }
+  }
 }

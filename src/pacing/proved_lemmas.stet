@@ -1,0 +1,28 @@
+// Steps toward the claims in proved.stet.
+
+part of proved
+
+proof fn fewer_are_within(
+  better: Told,
+  worse: Told,
+  lost: [Finish],
+  curve: Curve,
+  stretch: Int?,
+  limit: Duration,
+) {
+  require is_permutation(better.successes(), worse.successes() + lost)
+  claim worse.rounded_within(curve, stretch, limit) <= better.rounded_within(curve, stretch, limit)
+
+  prove better.rounded_within(curve, stretch, limit)
+    == better.successes().count(each => each.is_within(curve, stretch, limit))
+  prove worse.rounded_within(curve, stretch, limit)
+    == worse.successes().count(each => each.is_within(curve, stretch, limit))
+}
+
+proof fn fewer_are_good(better: Told, worse: Told, lost: [Finish], longest: Duration) {
+  require is_permutation(better.successes(), worse.successes() + lost)
+  claim worse.good(longest) <= better.good(longest)
+
+  prove better.good(longest) == better.successes().count(each => each.wait <= longest)
+  prove worse.good(longest) == worse.successes().count(each => each.wait <= longest)
+}
