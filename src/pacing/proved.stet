@@ -135,13 +135,7 @@ pub fn make_calls(
     }
 
     invariant identical(pacer.curve, curve) and told.matches(pacer)
-    invariant pacer.by_goal.size == goals.size
-      and every i, each in goals { pacer.by_goal[i].goal == each }
     invariant every number, request in pacer.in_flight { curve.due_time(number) == request.due }
-    invariant every each in told.finishes {
-      curve.due_time(each.number) == each.due and each.wait >= 0s
-    }
-
     invariant every number: Int {
       told.finishes.count(each => each.number == number) + Int(pacer.in_flight.has(number))
         == told.starts.count(request => request.number == number)

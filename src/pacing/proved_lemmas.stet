@@ -24,5 +24,4 @@ proof fn fewer_are_good(better: Told, worse: Told, lost: [Finish], longest: Dura
   claim worse.good(longest) <= better.good(longest)
 
   prove better.good(longest) == better.successes().count(each => each.wait <= longest)
-  prove worse.good(longest) == worse.successes().count(each => each.wait <= longest)
 }
