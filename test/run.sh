@@ -48,6 +48,21 @@ pause for 5s                0       -           -           -
 total                       0  55.5ms  unanswered  unanswered
 END
 
+# The README's run with goals.
+code=0
+"$PROGRAM" 'steady 100 for 1m' --outage 30s..33s \
+  --goal '95% within 50ms' --goal '99% within 3s' > out || code=$?
+[ "$code" = 1 ] || { echo "expected exit code 1, but got $code"; exit 1; }
+tail -n 6 out > end
+diff - end <<'END'
+stretch              failed   50%   90%         99%
+steady 100 for 1m0s     300  50ms  50ms  unanswered
+total                   300  50ms  50ms  unanswered
+
+95% within 50ms: met, 5,700 of 6,000 good
+99% within 3s: broken, 5,700 of 6,000 good
+END
+
 # Standard output is closed, so the summary or the help is lost.
 for argument in 'steady 1 for 1s' --help; do
   code=0
