@@ -15,6 +15,8 @@ None.
 8. A miss or a failure never gives me a better percentile or verdict than a successful response would have.
 9. Once a goal is met or broken, its verdict never changes. When the run is over and nothing is in flight,
    none is undecided.
+10. Every curve that was accepted before rates had units gives the same schedule and the same summary.
+11. I can paste a stretch from the summary into a curve, and it means the same stretch.
 
 ## Other rules
 - The rate is 0 before and after the curve. A part of a request carries over from one stretch to the
@@ -31,6 +33,13 @@ None.
 - The pacer is done once the last arrival is counted, even if the curve goes on with a pause.
 - A written time is rounded down to the microsecond, and a year is 365 days. A rate is never rounded: one
   with too many places is refused.
+- A rate may end in `/s`, `/m` or `/h`, with no space, and is per second with none. Any other ending is
+  refused, even on a 0. A rate is at most a billion a second in any unit, and converting it rounds nothing.
+- The two ends of a ramp have the same unit, even if they're equal rates, unless one is 0. A 0 goes with any
+  unit, and a rate with no ending goes with `/s`.
+- The summary shows a rate in the unit that it was written in. It leaves off `/s`, and shows 0 with no unit.
+- In code, a stretch has one unit for both of its ends, which is per second unless it's given. `steady` and
+  `ramp` give a plain pause if the rate is 0 throughout, whatever the unit.
 - A finish is a success unless it says that the request failed. A failure frees its place, and counts as started.
 - A finish after a stop still counts toward the failures, the percentiles and the goals.
 - An arrival is unanswered if it was missed, failed or is in flight. It belongs to the stretch in which it was
