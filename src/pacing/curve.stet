@@ -30,7 +30,7 @@ pub type Curve { pub readonly stretches: List<Stretch>, marks: List<Mark> }
 pub spec fn micros_of(stretches: [Stretch]) -> Int { stretches.sum(each => each.length.micros()) }
 
 pub spec fn area_of(stretches: [Stretch]) -> Int {
-  stretches.sum(each => (each.first.units + each.last.units) * each.length.micros())
+  stretches.sum(each => (each.hourly(each.first) + each.hourly(each.last)) * each.length.micros())
 }
 
 // Joins the stretches end to end. Fails if together they last longer than `max_length`.
@@ -107,7 +107,7 @@ pub fn Curve.arrivals_by(self, time: Duration) -> Int {
 // How many arrivals the whole curve has.
 pub fn Curve.arrivals(self) -> Int {
   // It's the area rounded to the nearest request, with a half going up.
-  spec request = 2 * 1_000_000 * 1_000_000
+  spec request = 2 * 1_000_000 * 3_600_000_000
 
   claim -request < 2 * (result * request - area_of(@stretches)) <= request
 
@@ -143,13 +143,16 @@ pub fn Curve.due_time(self, number: Int) -> Duration? {
   }
 
   if number < 1 or number > @arrivals() { return none }
+
+  // The search compares areas, since dividing each into requests would be slow.
+  needed = i128(number) * area_per_request - area_per_request / 2
   var before = 0s, by = @length()
   while by - before > 1us {
     invariant 0s <= before < by <= @length() and @arrivals_by(before) < number <= @arrivals_by(by)
     decreases (by - before).micros()
 
     middle = before + (by - before) / 2
-    if @arrivals_by(middle) < number { before = middle } else { by = middle }
+    if @area_until(middle.micros()) < needed { before = middle } else { by = middle }
   }
 
   by
@@ -168,8 +171,8 @@ pub proof fn arrivals_track_the_area(curve: Curve, index: Int, time: Duration) {
   spec area = area_of(earlier) * current.length.micros()
     + current.scaled_area(time.micros() - micros_of(earlier))
 
-  // One request is a rate of a million millionths for a million microseconds, doubled.
-  spec request = 2 * 1_000_000 * 1_000_000 * current.length.micros()
+  // One request is a rate of a million millionths for an hour of microseconds, doubled.
+  spec request = 2 * 1_000_000 * 3_600_000_000 * current.length.micros()
 
   claim -request <= 2 * (curve.arrivals_by(time) * request - area) <= request
 

@@ -71,3 +71,36 @@ test "the schedule follows an area that's added up a millisecond at a time" (ske
     }
   }
 }
+
+// These are small enough that the model's products fit in an i128.
+type Micros = Int where 1 <= it <= 1_000_000_000
+data Piece { first: stretch.Rate, last: stretch.Rate, micros: Micros }
+type Pieces = List<Piece> where 1 <= it.size <= 4
+
+// The arrivals by `into` microseconds of the last piece. Nothing is divided until the end.
+fn exact_arrivals(pieces: [Piece], into: Int) -> Int {
+  current = pieces[pieces.size - 1]
+  var area: i128 = 0
+  for piece in pieces[..pieces.size - 1] {
+    area += i128(piece.first.units + piece.last.units) * piece.micros * current.micros
+  }
+
+  area += i128(current.first.units) * 2 * into * current.micros
+  area += i128(current.last.units - current.first.units) * into * into
+  request = i128(2) * 1_000_000 * 1_000_000 * current.micros
+  Int((area + request / 2) / request)
+}
+
+test "each arrival is due at just the microsecond that exact sums give" (pieces: Pieces, at: Size) {
+  curve = Curve.of(pieces.map(piece => ramp(piece.first, piece.last, piece.micros * 1us)))
+  micros = pieces[pieces.size - 1].micros
+  began = curve.length() - micros * 1us
+  into = at % (micros + 1)
+  number = exact_arrivals(pieces, into)
+  expect curve.arrivals_by(began + into * 1us) == number
+  expect curve.arrivals() == exact_arrivals(pieces, micros)
+  if curve.due_time(number + 1) is some(due) {
+    offset = (due - began).micros()
+    expect exact_arrivals(pieces, offset - 1) == number and exact_arrivals(pieces, offset) > number
+  }
+}

@@ -25,16 +25,20 @@ pub fn ramp(first: Rate, last: Rate, length: Length) -> Stretch { Stretch { firs
 
 pub fn pause(length: Length) -> Stretch { steady(0, length) }
 
-// An area is a rate in millionths times a time in microseconds, doubled so that a ramp's is whole.
-internal const area_per_request = 2_000_000_000_000
-internal const max_area_per_micro = 2 * max_rate * 1_000_000
+// An area is a rate in millionths of a request an hour times a time in microseconds, doubled so
+// that a ramp's is whole.
+internal const area_per_request = 2 * 1_000_000 * 3_600_000_000
+internal const max_area_per_micro = 2 * max_rate * 3600 * 1_000_000
+
+// One of the stretch's rates, in millionths of a request an hour.
+pub spec fn Stretch.hourly(self, rate: Rate) -> Int { rate.units * 3600 }
 
 // The area of the first `micros` of the stretch, times the stretch's length in microseconds. It's a
 // trapezoid, whose doubled area is its width times the sum of the rates at its two sides.
 pub spec fn Stretch.scaled_area(self, micros: Int) -> Int {
   length = @length.micros()
-  left = @first.units * length
-  right = @first.units * (length - micros) + @last.units * micros
+  left = @hourly(@first) * length
+  right = @hourly(@first) * (length - micros) + @hourly(@last) * micros
   micros * (left + right)
 }
 
@@ -46,7 +50,9 @@ internal fn Stretch.area_until(self, micros: Int) -> i128 {
   claim never panics
 
   length = i128(@length.micros())
-  sides = i128(@first.units) * (2 * length - micros) + i128(@last.units) * micros
+  first = @first.units * 3600
+  last = @last.units * 3600
+  sides = i128(first) * (2 * length - micros) + i128(last) * micros
 
   // This is sides * micros / length, in two parts because that product may not fit in an i128.
   (sides / length) * micros + (sides % length) * micros / length
