@@ -2,6 +2,8 @@
 //
 //     ramp 0 to 100 for 10s, steady 100 for 1m30s, pause for 5s
 //
+// A rate is per second, unless it ends in /m or /h, as in `steady 90/m for 10m`.
+//
 // It also reads a goal, such as `99.9% within 500ms`.
 
 pub module
@@ -12,12 +14,14 @@ import time
 import ./curve { Curve }
 import ./goal { Goal, LongestWait }
 import ./ranking { Percent, Share }
-import ./stretch { Length, Millionths, Rate, Stretch }
+import ./stretch { Length, Millionths, Stretch, Unit, UnitRate }
 
 pub table Mistake | advice: Str {
   unknown_form    | "write `steady RATE for TIME`, `ramp RATE to RATE for TIME` or `pause for TIME`"
-  bad_rate        | "a rate is a number from 0 to 1000000000, with at most 6 decimal places"
+  bad_rate        | "a rate is a number with at most 6 decimal places, from 0 to 1000000000 a second"
   bad_length      | "a time needs a unit, as in 250ms or 1m30s, and is from 1us to 100 years"
+  bad_unit        | "a rate may end in /s, /m or /h, with no space"
+  mixed_units     | "a ramp's ends need the same unit, and a rate with no ending is per second"
 }
 
 pub type Problem =
@@ -53,18 +57,38 @@ pub fn parse(text: Str) -> Curve fails Problem {
 }
 
 fn parse_stretch(text: Str) -> Stretch {
-  match text.words().list() {
-    ["steady", rate, "for", length] => stretch.steady(parse_rate(rate), parse_length(length))
-    ["ramp", first, "to", last, "for", length] =>
-      stretch.ramp(parse_rate(first), parse_rate(last), parse_length(length))
+  words = text.words().list()
+  match words {
+    ["steady", rate, "for", length] => parse_ramp(rate, rate, length)
+    ["ramp", first, "to", last, "for", length] => parse_ramp(first, last, length)
     ["pause", "for", length] => stretch.pause(parse_length(length))
+    _ if words.any(word => word.starts_with("/") or word.ends_with("/")) => fail Mistake.bad_unit
     else => fail Mistake.unknown_form
   }
 }
 
-fn parse_rate(word: Str) -> Rate {
-  number = Millionths.read(word) else fail Mistake.bad_rate
-  Rate.of(number) else fail Mistake.bad_rate
+fn parse_ramp(from: Str, to: Str, length: Str) -> Stretch {
+  (first, first_unit) = parse_rate(from)
+  (last, last_unit) = parse_rate(to)
+
+  // `ramp 100 to 600/m` is too easily misread, but 0 is the same in every unit.
+  if first_unit != last_unit and first != 0 and last != 0 { fail Mistake.mixed_units }
+  stretch.ramp(first, last, parse_length(length), if first == 0 { last_unit } else { first_unit })
+}
+
+fn parse_rate(word: Str) -> (UnitRate, Unit) {
+  (digits, ending) = word.cut('/')
+  unit = Unit.all.first_where(each => letter(each) == (ending else "s")) else fail Mistake.bad_unit
+  number = Millionths.read(digits) else fail Mistake.bad_rate
+  rate = UnitRate.of(number) else fail Mistake.bad_rate
+  if not unit.allows(rate) { fail Mistake.bad_rate }
+  (rate, unit)
+}
+
+table letter(unit: Unit) -> Str {
+  :second => "s"
+  :minute => "m"
+  :hour   => "h"
 }
 
 fn parse_length(word: Str) -> Length {
@@ -74,11 +98,16 @@ fn parse_length(word: Str) -> Length {
 
 // Writes a stretch so that `parse` reads it back.
 pub fn format(piece: Stretch) -> Text {
-  first = piece.first.text().without_trailing_zeros()
-  last = piece.last.text().without_trailing_zeros()
+  first = format_rate(piece.first, piece.unit)
+  last = format_rate(piece.last, piece.unit)
   length = time.format_duration(piece.length)
   if piece.first != piece.last { return "ramp {first} to {last} for {length}" }
   if piece.first == 0 { "pause for {length}" } else { "steady {first} for {length}" }
+}
+
+fn format_rate(rate: UnitRate, unit: Unit) -> Text {
+  number = rate.text().without_trailing_zeros()
+  if rate == 0 or unit is :second { number } else { "{number}/{letter(unit)}" }
 }
 
 pub table GoalMistake | advice: Str {

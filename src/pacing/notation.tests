@@ -22,6 +22,60 @@ test "a rate that's out of range is refused, and never rounded" {
   expect parse("ramp 1 to {rate} for 1s") fails Problem.bad_stretch(1, :bad_rate)
 }
 
+test "a rate may be per second, minute or hour, stretch by stretch" {
+  expect parse("steady 90/m for 10m, ramp 600/h to 1200/h for 30m, steady 2.5/s for 1s").stretches
+    == [steady(90, 10m, :minute), ramp(600, 1200, 30m, :hour), steady(2.5, 1s)]
+}
+
+test "any other ending is refused" {
+  ending = each("/d", "/min", "/M", "/2m", "/m/m", " /m", "/ m", "/", "//m", "/ms")
+  rate = "{each("5", "0")}{ending}"
+  expect parse("steady {rate} for 1m") fails Problem.bad_stretch(1, :bad_unit)
+  expect parse("ramp {rate} to 0 for 1m") fails Problem.bad_stretch(1, :bad_unit)
+  expect parse("ramp 0 to {rate} for 1m") fails Problem.bad_stretch(1, :bad_unit)
+}
+
+test "the highest rate is a billion a second in every unit" {
+  rate = each("1000000000/s", "60000000000/m", "3600000000000/h")
+  expect parse("steady {rate} for 1us").arrivals() == 1000
+}
+
+test "a rate that's out of range in its unit is refused, and never rounded" {
+  rate = each(
+    "60000000001/m",
+    "3600000000001/h",
+    "0.0000001/m",
+    "-1/h",
+    "/m",
+    "1000000000.000001/s",
+    "60000000000.000001/m",
+    "3600000000000.000001/h",
+    "1e30/h",
+  )
+
+  expect parse("steady {rate} for 1s") fails Problem.bad_stretch(1, :bad_rate)
+  expect parse("ramp {rate} to 0 for 1s") fails Problem.bad_stretch(1, :bad_rate)
+  expect parse("ramp 0/h to {rate} for 1s") fails Problem.bad_stretch(1, :bad_rate)
+}
+
+test "a ramp's ends need the same unit, even if they're the same rate" {
+  ends = each("100 to 600/m", "600/m to 100", "60/h to 1/m", "1/s to 3600/h", "0.000001 to 1/h")
+  expect parse("pause for 1s, ramp {ends} for 1m") fails Problem.bad_stretch(2, :mixed_units)
+}
+
+test "a rate with no ending goes with /s" {
+  expect parse("ramp {each("1", "1/s")} to {each("2", "2/s")} for 2s").stretches == [ramp(1, 2, 2s)]
+}
+
+test "a rate of 0 goes with any unit" {
+  zero = each("0", "0/s", "0.0/m", "0/h")
+  (ending, unit) =
+    each(("", Unit.second), ("/s", Unit.second), ("/m", Unit.minute), ("/h", Unit.hour))
+  expect parse("ramp {zero} to 7{ending} for 1s").stretches == [ramp(0, 7, 1s, unit)]
+  expect parse("ramp 7{ending} to {zero} for 1s").stretches == [ramp(7, 0, 1s, unit)]
+  expect parse("ramp {zero} to 0{ending} for 1s").stretches == [pause(1s)]
+}
+
 test "a length that's out of range is refused" {
   length = each("10", "0s", "-1s", "500ns", "101y", "99999999999999999999h")
   expect parse("pause for {length}") fails Problem.bad_stretch(1, :bad_length)
@@ -36,7 +90,29 @@ test "a curve can't be empty or too long" {
   expect parse("pause for 100y, pause for 1us") fails Problem.too_long
 }
 
+test "a rate is written in its own unit, apart from /s and 0" {
+  (text, written) = each(
+    ("steady 60.50/m for 1s", "steady 60.5/m for 1s"),
+    ("steady 3600/h for 1s", "steady 3600/h for 1s"),
+    ("ramp 1/s to 2/s for 1s", "ramp 1 to 2 for 1s"),
+    ("ramp 0/h to 120/m for 1s", "ramp 0 to 120/m for 1s"),
+    ("ramp 0/m to 0/h for 1s", "pause for 1s"),
+  )
+
+  expect format(parse(text).stretches[0]) == written
+}
+
 test "a stretch reads back as it was written" (piece: Stretch) {
+  // A pause is written with no unit.
+  is_pause = piece.first == 0 and piece.last == 0
+  expect parse(format(piece)).stretches == [if is_pause { pause(piece.length) } else { piece }]
+}
+
+test "the lowest and highest rates of each unit read back" {
+  unit = each(Unit.all)
+  highest = UnitRate(stretch.max_rate * unit.seconds)
+  rates: List<UnitRate> = [0, 0.000001, highest - 0.000001, highest]
+  piece = ramp(each(rates), each(rates), each(1us, stretch.max_length), unit)
   expect parse(format(piece)).stretches == [piece]
 }
 

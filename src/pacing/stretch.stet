@@ -12,18 +12,41 @@ pub const max_length = 876_000h  // This is 100 years.
 
 pub type Millionths = Decimal(6)
 
+// What a rate is counted per.
+pub table Unit | seconds: Int | in_an_hour: Int {
+  second       | 1            | 3600
+  minute       | 60           | 60
+  hour         | 3600         | 1
+}
+
 // Requests per second.
 pub type Rate = Millionths where 0 <= it <= 1_000_000_000
+
+// Requests per some unit. The top of this range is only allowed per hour.
+pub type UnitRate = Millionths where 0 <= it <= 3_600_000_000_000
 pub type Length = Duration where 0s < it <= max_length
 
-// The rate moves in a straight line from `first` to `last`.
-pub data Stretch { first: Rate, last: Rate, length: Length }
+// Whether a rate in this unit is at most `max_rate` a second.
+pub fn Unit.allows(self, rate: UnitRate) -> Bool { rate.units <= max_rate * 1_000_000 * @seconds }
 
-pub fn steady(rate: Rate, length: Length) -> Stretch { Stretch { first: rate, last: rate, length } }
+// The rate moves in a straight line from `first` to `last`, which are both in requests per `unit`.
+pub data Stretch { first: UnitRate, last: UnitRate, length: Length, unit: Unit = :second }
+  where unit.allows(first), unit.allows(last)
 
-pub fn ramp(first: Rate, last: Rate, length: Length) -> Stretch { Stretch { first, last, length } }
+pub fn steady(rate: UnitRate, length: Length, unit: Unit = :second) -> Stretch {
+  require unit.allows(rate)
 
-pub fn pause(length: Length) -> Stretch { steady(0, length) }
+  ramp(rate, rate, length, unit)
+}
+
+pub fn ramp(first: UnitRate, last: UnitRate, length: Length, unit: Unit = :second) -> Stretch {
+  require unit.allows(first), unit.allows(last)
+
+  // A rate of 0 is the same in every unit, so all pauses of one length are equal.
+  if first == 0 and last == 0 { pause(length) } else { Stretch { first, last, length, unit } }
+}
+
+pub fn pause(length: Length) -> Stretch { Stretch { first: 0, last: 0, length } }
 
 // An area is a rate in millionths of a request an hour times a time in microseconds, doubled so
 // that a ramp's is whole.
@@ -31,7 +54,13 @@ internal const area_per_request = 2 * 1_000_000 * 3_600_000_000
 internal const max_area_per_micro = 2 * max_rate * 3600 * 1_000_000
 
 // One of the stretch's rates, in millionths of a request an hour.
-pub spec fn Stretch.hourly(self, rate: Rate) -> Int { rate.units * 3600 }
+pub spec fn Stretch.hourly(self, rate: UnitRate) -> Int {
+  match @unit {
+    :second => rate.units * 60 * 60
+    :minute => rate.units * 60
+    :hour => rate.units
+  }
+}
 
 // The area of the first `micros` of the stretch, times the stretch's length in microseconds. It's a
 // trapezoid, whose doubled area is its width times the sum of the rates at its two sides.
@@ -50,8 +79,8 @@ internal fn Stretch.area_until(self, micros: Int) -> i128 {
   claim never panics
 
   length = i128(@length.micros())
-  first = @first.units * 3600
-  last = @last.units * 3600
+  first = @first.units * @unit.in_an_hour
+  last = @last.units * @unit.in_an_hour
   sides = i128(first) * (2 * length - micros) + i128(last) * micros
 
   // This is sides * micros / length, in two parts because that product may not fit in an i128.

@@ -11,9 +11,23 @@ test "a ramp's area is a trapezoid" {
   expect ramp(20, 40, 10s).area_until(10_000_000) == requests(300)
 }
 
+test "an area goes by the stretch's unit" {
+  expect steady(90, 10m, :minute).area_until(120_000_000) == requests(180)
+  expect ramp(600, 1200, 30m, :hour).area_until(1_800_000_000) == requests(450)
+}
+
+test "a rate is per second unless a unit is given" {
+  expect Stretch { first: 1, last: 2, length: 1s } == ramp(1, 2, 1s, :second)
+  expect ramp(1, 2, 1s) == ramp(1, 2, 1s, :second) and steady(1, 1s) == steady(1, 1s, :second)
+}
+
+test "a rate of 0 is a pause in any unit" { expect steady(0, 1s, each(Unit.all)) == pause(1s) }
+
 test "a pause has no area" { expect pause(1m).area_until(60_000_000) == 0 }
 
 test "the longest ramp to the highest rate doesn't overflow" {
-  expect ramp(0, 1_000_000_000, max_length).area_until(max_length.micros())
+  unit = each(Unit.all)
+  expect ramp(0, UnitRate(max_rate * unit.seconds), max_length, unit)
+      .area_until(max_length.micros())
     == requests(max_length.seconds() * max_rate / 2)
 }
