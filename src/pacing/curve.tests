@@ -1,4 +1,5 @@
-import ./stretch { pause, ramp, steady }
+import ./notation
+import ./stretch { Unit, pause, ramp, steady }
 
 fn due_times(curve: Curve) -> List<Duration> {
   var times = List<Duration>()
@@ -18,6 +19,27 @@ test "a ramp's arrivals get closer as it rises, and further apart as it falls" {
 
 test "a part of a request carries over a pause" {
   expect due_times(Curve.of([steady(1, 300ms), pause(5s), steady(1, 1.7s)])) == [5.5s, 6.5s]
+}
+
+test "a steady rate has the same schedule in any unit" {
+  times: List<Duration> = [333_334us, 1s, 1_666_667us]
+  expect due_times(notation.parse("steady {each("90/m", "5400/h", "1.5/s")} for 2s")) == times
+  expect due_times(Curve.of([steady(90, 2s, :minute)])) == times
+}
+
+test "a ramp has the same schedule in any unit" {
+  ends = each("0 to 120/m", "0/h to 120/m", "0 to 7200/h")
+  expect due_times(notation.parse("ramp {ends} for 4s"))
+    == [1_414_214us, 2_449_490us, 3_162_278us, 3_741_658us]
+}
+
+test "a part of a request carries over from one unit to another" {
+  expect due_times(notation.parse("steady 15/m for 1s, pause for 1s, steady 900/h for 1s")) == [3s]
+}
+
+test "a rate isn't rounded to millionths of a request a second" {
+  expect due_times(Curve.of([steady(1, 3m, :minute)])) == [30s, 90s, 150s]
+  expect due_times(Curve.of([steady(0.000001, max_length, :hour)])) == [500_000h]
 }
 
 test "many short stretches lose nothing to rounding" {
@@ -40,7 +62,14 @@ test "above a million a second, arrivals share a microsecond" {
 }
 
 test "the largest curve is exact to its last arrival" {
-  curve = Curve.of([steady(1_000_000_000, max_length)])
+  curve = Curve.of([
+    each(
+      steady(1_000_000_000, max_length),
+      steady(60_000_000_000, max_length, :minute),
+      steady(3_600_000_000_000, max_length, :hour),
+    ),
+  ])
+
   expect curve.arrivals() == 3_153_600_000_000_000_000
   expect curve.due_time(curve.arrivals()) == max_length
   expect curve.due_time(curve.arrivals() - 1000) == max_length - 1us
@@ -74,25 +103,35 @@ test "the schedule follows an area that's added up a millisecond at a time" (ske
 
 // These are small enough that the model's products fit in an i128.
 type Micros = Int where 1 <= it <= 1_000_000_000
-data Piece { first: stretch.Rate, last: stretch.Rate, micros: Micros }
+data Piece { shape: Stretch, micros: Micros }
 type Pieces = List<Piece> where 1 <= it.size <= 4
+
+table times_an_hour(unit: Unit) -> Int {
+  :second => 3600
+  :minute => 60
+  :hour   => 1
+}
+
+fn Piece.first(self) -> i128 { i128(@shape.first.units) * times_an_hour(@shape.unit) }
+
+fn Piece.last(self) -> i128 { i128(@shape.last.units) * times_an_hour(@shape.unit) }
 
 // The arrivals by `into` microseconds of the last piece. Nothing is divided until the end.
 fn exact_arrivals(pieces: [Piece], into: Int) -> Int {
   current = pieces[pieces.size - 1]
   var area: i128 = 0
   for piece in pieces[..pieces.size - 1] {
-    area += i128(piece.first.units + piece.last.units) * piece.micros * current.micros
+    area += (piece.first() + piece.last()) * piece.micros * current.micros
   }
 
-  area += i128(current.first.units) * 2 * into * current.micros
-  area += i128(current.last.units - current.first.units) * into * into
-  request = i128(2) * 1_000_000 * 1_000_000 * current.micros
+  area += current.first() * 2 * into * current.micros
+  area += (current.last() - current.first()) * into * into
+  request = i128(2) * 1_000_000 * 1h.micros() * current.micros
   Int((area + request / 2) / request)
 }
 
 test "each arrival is due at just the microsecond that exact sums give" (pieces: Pieces, at: Size) {
-  curve = Curve.of(pieces.map(piece => ramp(piece.first, piece.last, piece.micros * 1us)))
+  curve = Curve.of(pieces.map(piece => Stretch { ..piece.shape, length: piece.micros * 1us }))
   micros = pieces[pieces.size - 1].micros
   began = curve.length() - micros * 1us
   into = at % (micros + 1)
