@@ -9,8 +9,9 @@ import ./report
 import ./scenario { Period, Scenario, Span }
 import ./simulation
 
-// Runs a curve of requests per second against made-up response times, and prints a summary.
+// Runs a curve of request rates against made-up response times, and prints a summary.
 // A CURVE looks like "ramp 0 to 100 for 10s, steady 100 for 1m, pause for 5s".
+// A rate may end in /s, /m or /h, as in "steady 90/m for 10m". With no ending, it's per second.
 data Options {
   curve: Text,
   goals: List<Text>,  // such as "99.9% within 500ms"; a broken one exits with 1

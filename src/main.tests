@@ -18,6 +18,12 @@ fn percentiles(result: CommandResult, label: Str) -> Text? {
   figures(CommandResult { stdout: try result.stdout.split_text("\n\n").get(2) }, label)
 }
 
+// The stretches as one of the two tables shows them, without its heading and its total.
+fn labels(result: CommandResult, section: Int) -> List<Text> {
+  rows = result.stdout.split_text("\n\n").list()[section].lines()
+  rows[1..rows.size - 1].map(row => "{row.cut_text("  ").0}")
+}
+
 test "a run prints its summary, and succeeds even if starts were missed" with scenarios {
   curve = "steady 10 for 1s, pause for 1s, steady 2 for 1s"
   summary = """
@@ -42,6 +48,68 @@ test "a run prints its summary, and succeeds even if starts were missed" with sc
   with_tool(() => {
     expect run_command("'{curve}' --response 450ms --max-in-flight 2 --stall 2s..2.5s")
       == CommandResult { stdout: summary }
+  })
+}
+
+test "both tables show each rate in the unit that it was written in" with scenarios {
+  curve = "steady 1/m for 1h, ramp 600/h to 1200/h for 30m, steady 2.50/s for 10s"
+  rows: List<Text> = [
+    "steady 1/m for 1h0m0s",
+    "ramp 600/h to 1200/h for 30m0s",
+    "steady 2.5 for 10s",
+  ]
+  with_tool(() => {
+    result = run_command("'{curve}' --goal '100% within 50ms'")
+    expect labels(result, 0) == rows and labels(result, 2) == rows
+    expect rows.filter_map(row => figures(result, row)) == ["60 60 0 0", "450 450 0 0", "25 25 0 0"]
+    expect result.stdout.ends_with("\n100% within 50ms: met, 535 of 535 good\n")
+    expect result.exit_code == 0
+  })
+}
+
+test "the tables leave the unit off /s and 0, and their rows can be pasted back" with scenarios {
+  curve =
+    "ramp 30/m to 30/m for 4s, steady 0/h for 1s, ramp 7200/h to 0/m for 3s, ramp 1 to 2/s for 2s"
+  rows: List<Text> = [
+    "steady 30/m for 4s",
+    "pause for 1s",
+    "ramp 7200/h to 0 for 3s",
+    "ramp 1 to 2 for 2s",
+  ]
+  with_tool(() => {
+    result = run_command("'{curve}'")
+    expect labels(result, 0) == rows and labels(result, 2) == rows
+    expect rows.filter_map(row => figures(result, row))
+      == ["2 2 0 0", "0 0 0 0", "3 3 0 0", "3 3 0 0"]
+    expect run_command("'{rows.join(", ")}'") == result
+  })
+}
+
+test "a ramp whose ends have different units is refused" with scenarios {
+  ends = each("100 to 600/m", "60/h to 1/m")
+  with_tool(() => {
+    expect run_command("'pause for 1s, ramp {ends} for 1m'") == refusal(
+      "stretch 2: a ramp's ends need the same unit, and a rate with no ending is per second"
+    )
+  })
+}
+
+test "a rate with a bad ending or no number is refused" with scenarios {
+  rate = each("5/d", "5/min", "5/M", "5/2m", "5/m/m", "5 /m", "5/", "/m")
+  advice = if rate == "/m" {
+    "a rate is a number with at most 6 decimal places, from 0 to 1000000000 a second"
+  } else {
+    "a rate may end in /s, /m or /h, with no space"
+  }
+
+  with_tool(() => {
+    expect run_command("'steady {rate} for 1m'") == refusal("stretch 1: {advice}")
+  })
+}
+
+test "the help shows a rate's endings" with scenarios {
+  with_tool(() => {
+    expect run_command("--help").stdout.contains("may end in /s, /m or /h")
   })
 }
 

@@ -20,6 +20,12 @@ expect_line 'total +3,154 +3,154 +0 +0'
 "$PROGRAM" 'steady 1000000000 for 99y, ramp 1000000000 to 0 for 1y' --stall 0s..100y > out
 expect_line 'total +3,137,832,000,000,000,000 +0 +3,137,832,000,000,000,000 +0'
 
+# The same two extremes per minute and per hour.
+"$PROGRAM" 'steady 0.000001/h for 100y' > out
+expect_line 'steady 0.000001/h for 876000h0m0s +1 +1 +0 +0'
+"$PROGRAM" 'steady 60000000000/m for 99y, ramp 3600000000000/h to 0 for 1y' --stall 0s..100y > out
+expect_line 'total +3,137,832,000,000,000,000 +0 +3,137,832,000,000,000,000 +0'
+
 # The most arrivals that a goal can cover. Only the hundred that start after the stall are good.
 code=0
 "$PROGRAM" 'steady 1000000000 for 100y' --stall 0s..100y --goal '0.0001% within 1s' > out || code=$?
