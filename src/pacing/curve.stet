@@ -158,7 +158,8 @@ pub fn Curve.due_time(self, number: Int) -> Duration? {
   by
 }
 
-// At any time in any stretch, the number of arrivals is within half a request of the exact area.
+// At any time in any stretch, the number of arrivals is the exact area rounded to the nearest
+// request, with a half going up. That leaves just one schedule, whatever units the rates are in.
 // Both sides are multiplied by the stretch's length, so that nothing is rounded.
 pub proof fn arrivals_track_the_area(curve: Curve, index: Int, time: Duration) {
   require 0 <= index < curve.stretches.size
@@ -174,7 +175,7 @@ pub proof fn arrivals_track_the_area(curve: Curve, index: Int, time: Duration) {
   // One request is a rate of a million millionths for an hour of microseconds, doubled.
   spec request = 2 * 1_000_000 * 3_600_000_000 * current.length.micros()
 
-  claim -request <= 2 * (curve.arrivals_by(time) * request - area) <= request
+  claim -request < 2 * (curve.arrivals_by(time) * request - area) <= request
 
   area_within(curve, index, time.micros())
   rounding_is_close(

@@ -79,5 +79,5 @@ proof fn rounding_is_close(count: Int, area: Int, exact: Int, scale: Int) {
 
   spec request = area_per_request * scale
 
-  claim -request <= 2 * (count * request - exact) <= request
+  claim -request < 2 * (count * request - exact) <= request
 }

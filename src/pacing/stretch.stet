@@ -82,6 +82,9 @@ internal fn Stretch.area_until(self, micros: Int) -> i128 {
   first = @first.units * @unit.in_an_hour
   last = @last.units * @unit.in_an_hour
   sides = i128(first) * (2 * length - micros) + i128(last) * micros
+  prove 2 * first <= max_area_per_micro and 2 * last <= max_area_per_micro
+  prove 0 <= sides <= length * max_area_per_micro
+  prove sides * micros <= length * max_area_per_micro * micros
 
   // This is sides * micros / length, in two parts because that product may not fit in an i128.
   (sides / length) * micros + (sides % length) * micros / length
