@@ -120,6 +120,8 @@ pub fn make_calls(
 
     invariant pacer.counts.started == told.starts.size and pacer.counts.missed() == told.missed()
     invariant pacer.is_stopped == (told.stopped_at is not none)
+
+    // The first stop fixes the total, whatever calls follow.
     invariant if told.stopped_at is some(end) { pacer.counts.total() == curve.arrivals_by(end) }
     invariant every request in told.starts {
       request.started <= (told.stopped_at else pacer.latest)
