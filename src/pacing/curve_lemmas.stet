@@ -34,6 +34,16 @@ proof fn area_within(curve: Curve, index: Int, micros: Int) {
 
   prove every i in 0..index { curve.marks[i].micros < micros }
   prove every i in index + 2..curve.marks.size { curve.marks[i].micros > micros }
+
+  // At the stretch's end, the search finds the next mark, with nothing of the next stretch added.
+  spec passed = curve.marks.partition_point(mark => mark.micros <= micros)
+  if micros == curve.marks[index + 1].micros {
+    next_mark(curve, index)
+    prove passed == index + 2
+    prove curve.area_until(micros) == curve.marks[index + 1].area
+  } else {
+    prove passed == index + 1
+  }
 }
 
 proof fn area_between_marks(curve: Curve, micros: Int) {

@@ -81,12 +81,18 @@ internal fn Stretch.area_until(self, micros: Int) -> i128 {
   length = i128(@length.micros())
   first = @first.units * @unit.in_an_hour
   last = @last.units * @unit.in_an_hour
+
+  // A rectangle needs no division, which is most of the work in finding a due time.
+  if @first == @last { return i128(first) * 2 * micros }
+
   sides = i128(first) * (2 * length - micros) + i128(last) * micros
   prove 2 * first <= max_area_per_micro and 2 * last <= max_area_per_micro
   prove 0 <= sides <= length * max_area_per_micro
   prove sides * micros <= length * max_area_per_micro * micros
 
-  // This is sides * micros / length, in two parts because that product may not fit in an i128.
+  if sides.checked_mul(micros) is some(scaled) { return scaled / length }
+
+  // This is the same quotient, in two parts because that product doesn't fit in an i128.
   (sides / length) * micros + (sides % length) * micros / length
 }
 

@@ -25,6 +25,14 @@ test "a rate of 0 is a pause in any unit" { expect steady(0, 1s, each(Unit.all))
 
 test "a pause has no area" { expect pause(1m).area_until(60_000_000) == 0 }
 
+test "a ramp's area is rounded down, whether or not its product fits in an i128" {
+  expect ramp(0, 0.000001, 7us, :hour).area_until(4) == 16 / 7
+
+  // A microsecond before the end of the longest fall, all that's left is a sliver of 1141.55….
+  fall = ramp(3_600_000_000_000, 0, max_length, :hour)
+  expect fall.area_until(max_length.micros() - 1) == fall.area_until(max_length.micros()) - 1142
+}
+
 test "the longest ramp to the highest rate doesn't overflow" {
   unit = each(Unit.all)
   expect ramp(0, UnitRate(max_rate * unit.seconds), max_length, unit)
