@@ -36,14 +36,7 @@ proof fn area_within(curve: Curve, index: Int, micros: Int) {
   prove every i in index + 2..curve.marks.size { curve.marks[i].micros > micros }
 
   // At the stretch's end, the search finds the next mark, with nothing of the next stretch added.
-  spec passed = curve.marks.partition_point(mark => mark.micros <= micros)
-  if micros == curve.marks[index + 1].micros {
-    next_mark(curve, index)
-    prove passed == index + 2
-    prove curve.area_until(micros) == curve.marks[index + 1].area
-  } else {
-    prove passed == index + 1
-  }
+  if micros == curve.marks[index + 1].micros { next_mark(curve, index) }
 }
 
 proof fn area_between_marks(curve: Curve, micros: Int) {
@@ -70,7 +63,7 @@ proof fn area_never_falls(curve: Curve, earlier: Int, later: Int) {
   spec first = curve.marks.partition_point(mark => mark.micros <= earlier)
   spec second = curve.marks.partition_point(mark => mark.micros <= later)
   area_between_marks(curve, earlier)
-  area_between_marks(curve, later)
+  area_between_marks(curve, later)  // Each area is between the marks on either side of its time.
   if second < first {
     marks_rise(curve, second, first - 1)
   } else if first < second {

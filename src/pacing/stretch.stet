@@ -88,7 +88,6 @@ internal fn Stretch.area_until(self, micros: Int) -> i128 {
   sides = i128(first) * (2 * length - micros) + i128(last) * micros
   prove 2 * first <= max_area_per_micro and 2 * last <= max_area_per_micro
   prove 0 <= sides <= length * max_area_per_micro
-  prove sides * micros <= length * max_area_per_micro * micros
 
   if sides.checked_mul(micros) is some(scaled) { return scaled / length }
 
