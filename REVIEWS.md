@@ -50,3 +50,47 @@ In a scratch copy, `stet prove` still passed with all five of these slips. The t
 - It ignores a stall that begins after the run does.
 - It doubles every response time.
 - It fails the requests that end in an outage, and not those that start in one.
+
+## 2027-01-06, at 31e2fd6
+
+**No bug found.** This review looked where the one above didn't.
+
+### What was tried
+- The command against its own builds from before units (e31a628) and before goals (96b7ae8), on 2,000
+  random runs, a quarter of them with a typo in the curve. They accepted the same curves, and printed the
+  same summaries, apart from the parts that goals added.
+- The built library against a separate model, after each of 120,000 random calls. They mixed tries at the
+  tolerance's edge, stops, finishes out of order or repeated, tied waits, failing all that's in flight, and
+  stopping a copy of the pacer. Every answer, percentile and verdict agreed.
+- 20,000 written times with mixed units and up to 12 decimal places, against exact fractions. Also about
+  60 other spellings and misused options, such as `1M`, `PT1M`, `20..80ms` and two goals in one `--goal`.
+  Response times were spread evenly, within a run and across 1,000 seeds.
+- A day of 4 million arrivals, as 1,440 stretches with widely spread waits (8s, 90 MB), and with 1,440 each
+  of stalls, slowdowns and outages (18s). Also 1,000 goals, and 30,000 stalls end to end (2s each).
+- The example with real HTTP, against a local server that answered, gave 500s, hung or was down, and with
+  senders that used all of the CPU. The server's count matched the starts, except as in point 4.
+- The example with Ctrl-C and SIGTERM under `until_signal`, a suspended process, two runs at once, a panic
+  in a request's child task, and about 300,000 in flight. Memory stayed level over 2 million requests, and
+  over 100,000 that panicked.
+
+### For the owner to decide
+None of these breaks a written rule, but each could mislead a user. Each was seen.
+
+1. **A slowdown can speed the site up.** Its responses take 2s by default, even if the usual ones are slower.
+   `'steady 10 for 1m' --response 3s --goal '99% within 2.5s'` is broken, with 0 of 600 good. Add
+   `--slowdown 0..1m`, and it's met with all 600, and exits with 0.
+2. **Trouble that can never happen is accepted without a word.** `'steady 100 for 1m' --goal '99% within 3s'`
+   is met with `--outage 30m..33m`, a slip for `30s..33s`, which breaks it. It's also met with
+   `--slow-response 5s` and no `--slowdown`.
+3. **Ending a run early can fail a healthy site.** With a sender like the example's, the requests that are
+   cut short are failures. `steady 100 for 1s`, with responses of 100ms and a deadline of 500ms, has 10
+   failures, and breaks `90% within 500ms` with 40 of 50 good. Ctrl-C also adds 10 failures.
+4. **A request that never left the generator looks like the site's failure,** since a finish has no other
+   way to report it. In the example, with HTTP, `ulimit -n 256`, a limit of 1,000 and responses of 1s,
+   `steady 500 for 2s` reports 1,000 started, none missed and 510 failed. The server saw only 490. The
+   runtime does warn on standard error.
+5. **The command's stall is kinder than a real one,** since it doesn't delay responses.
+   `'steady 100 for 4s' --response 100ms --tolerance 20ms --stall 1s..3s` has a median of 100ms. The example,
+   suspended for those two seconds, misses the same number, 198, but has a median of 2.08s.
+6. **The example skips a pause at the end of a curve.** On `steady 100 for 1s, pause for 5s`, with responses
+   of 100ms, it returns after 1.1s. So a run that follows it begins with no rest.
