@@ -277,6 +277,13 @@ type Ticks = Int where 0 <= it <= 60
 type Few = Int where 1 <= it <= 8
 type Ending = deadline | cancel
 
+fn Ending.after<Result: Owned>(self, time: Duration, run: fn() -> Result) -> Result {
+  match self {
+    :deadline => tasks.limit_waits(time, run)
+    :cancel => tasks.cancel_when(run, () => { _ = tasks.sleep(time) })
+  }
+}
+
 // A request holds the core, either as it's sent or after a wait.
 data Freeze { request: Few, after: Ticks?, length: Ticks }
 
@@ -320,11 +327,7 @@ fn EarlyEnd.run(self, curve: Curve) -> (Counts, Duration) {
 
 fn check_early_end(plan: EarlyEnd) {
   curve = notation.parse("steady {plan.hundreds_a_second * 100} for 400ms")
-  (counts, ended) = match plan.ending {
-    :deadline => tasks.limit_waits(plan.ends * 5ms, () => plan.run(curve))
-    :cancel => tasks.cancel_when(() => plan.run(curve), () => { _ = tasks.sleep(plan.ends * 5ms) })
-  }
-
+  (counts, ended) = plan.ending.after(plan.ends * 5ms, () => plan.run(curve))
   expect counts.total() == curve.arrivals_by(ended) and counts.started == Site.served()
 }
 
@@ -349,4 +352,42 @@ test "in any order of tasks, a run that's ended as an arrival is due counts it o
   }
 
   simulate(only: [], () => check_early_end(plan))
+}
+
+// The report of a run that's ended at 1s.
+fn Ending.report(self, curve: Str, send: concurrent fn(Request) -> Outcome) -> Text {
+  sim.set_max_delay(0s)
+  pacer = pacer_with_goal(curve, "90% within 500ms")
+  describe(@after(1s, () => load_test(pacer, send)))
+}
+
+test "a run that's cut short says how many of its arrivals came due" {
+  report = each(Ending.all).report("steady 10 for 2s, steady 10000 for 1h", _ => {
+    _ = tasks.sleep(20ms)
+    :success
+  })
+
+  expect report == """
+    ended early: 10 of 36,000,020 arrivals came due
+    10 started, 0 late, 0 at the limit, 0 stopped
+    0 failed
+    50%: 20ms
+    90%: 20ms
+    99%: 20ms
+    90% within 500ms: met
+    """
+}
+
+test "arrivals that were missed in a freeze came due too" {
+  report = each(Ending.all).report("steady 20 for 1m", request => {
+    if request.number == 5 { Timer.block_core(2s) }
+    :success
+  })
+
+  expect report.lines()[0] == "ended early: 45 of 1,200 arrivals came due"
+}
+
+test "a run ended early even if only its last arrival never came due" {
+  report = each(Ending.all).report("steady 10 for 1.05s", _ => pretend_to_send())
+  expect report.lines()[0] == "ended early: 10 of 11 arrivals came due"
 }
