@@ -308,15 +308,16 @@ fn EarlyEnd.send(self, request: Request) {
 }
 
 // Also gives the time at which a bystander noticed the end.
-fn EarlyEnd.run(self, curve: Curve) -> (Counts, Duration) {
+fn EarlyEnd.run(self, curve: Curve) -> (Pacer, Duration) {
   limits = Limits { tolerance: @tolerance * 5ms, max_in_flight: @max_in_flight }
   began = Clock.monotonic()
   tasks.all(
-    () => run_counts(Pacer.new(curve, limits), request => {
+    () => load_test(Pacer.new(curve, limits), request => {
       expect not tasks.is_canceled()
       Site.enter(request.number)
       @send(request)
       Site.leave()
+      :success
     }),
     () => {
       _ = tasks.sleep(forever)
@@ -327,8 +328,8 @@ fn EarlyEnd.run(self, curve: Curve) -> (Counts, Duration) {
 
 fn check_early_end(plan: EarlyEnd) {
   curve = notation.parse("steady {plan.hundreds_a_second * 100} for 400ms")
-  (counts, ended) = plan.ending.after(plan.ends * 5ms, () => plan.run(curve))
-  expect counts.total() == curve.arrivals_by(ended) and counts.started == Site.served()
+  (pacer, ended) = plan.ending.after(plan.ends * 5ms, () => plan.run(curve))
+  expect pacer.counts.total() == curve.arrivals_by(ended) and pacer.counts.started == Site.served()
 }
 
 test "however a run ends, it counts just the arrivals that were due by then" (plan: EarlyEnd)
@@ -390,4 +391,23 @@ test "arrivals that were missed in a freeze came due too" {
 test "a run ended early even if only its last arrival never came due" {
   report = each(Ending.all).report("steady 10 for 1.05s", _ => pretend_to_send())
   expect report.lines()[0] == "ended early: 10 of 11 arrivals came due"
+}
+
+// The run may end in either pause or between them, and the curve may have no arrivals.
+test "a report says that it ended early exactly when some arrivals never came due" (
+  plan: EarlyEnd,
+  pause: Few,
+  length: Ticks,
+) with Site = Visitors {} {
+  sim.set_max_delay(0s)
+  load = "steady {plan.hundreds_a_second * 100} for {1 + length * 5}ms"
+  curve = notation.parse("pause for {pause * 5}ms, {load}, pause for 1s")
+  (pacer, ended) = plan.ending.after(plan.ends * 5ms, () => plan.run(curve))
+  report = describe(pacer)
+  if curve.due_time(curve.arrivals()) is some(last_due) and last_due > ended {
+    warning = "ended early: {curve.arrivals_by(ended)} of {curve.arrivals()} arrivals came due"
+    expect report.starts_with("{warning}\n{Site.served()} started")
+  } else {
+    expect report.starts_with("{Site.served()} started") and not report.contains("ended early")
+  }
 }
