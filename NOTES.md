@@ -17,6 +17,7 @@ None.
    none is undecided.
 10. Every curve that was accepted before rates had units gives the same schedule and the same summary.
 11. I can paste a stretch from the summary into a curve, and it means the same stretch.
+12. The example's report says that it ended early exactly when some of my curve's arrivals never came due.
 
 ## Other rules
 - The rate is 0 before and after the curve. A part of a request carries over from one stretch to the

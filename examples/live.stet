@@ -100,8 +100,17 @@ fn pretend_to_send() -> Outcome {
 
 fn describe(pacer: Pacer) -> Text {
   counts = pacer.counts
+  scheduled = pacer.curve.arrivals()
+  var text = ""
+
+  // `is_stopped` can't tell, since a run that reaches its end stops its pacer too.
+  if counts.total() < scheduled {
+    came_due = "{counts.total().with_commas()} of {scheduled.with_commas()}"
+    text.add("ended early: {came_due} arrivals came due\n")
+  }
+
   missed = "{counts.late} late, {counts.at_limit} at the limit, {counts.stopped} stopped"
-  var text = "{counts.started} started, {missed}\n{pacer.failures()} failed"
+  text.add("{counts.started} started, {missed}\n{pacer.failures()} failed")
   for percent in [50, 90, 99] {
     if pacer.percentile(Share(percent)) is some(found) { text.add("\n{percent}%: {found}") }
   }

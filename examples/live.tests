@@ -137,6 +137,7 @@ test "a response that's cut short by the deadline is a failure, and the goal is 
   })
 
   expect describe(pacer) == """
+    ended early: 10 of 600 arrivals came due
     10 started, 0 late, 0 at the limit, 0 stopped
     3 failed
     50%: 300ms
