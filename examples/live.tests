@@ -412,3 +412,28 @@ test "a report says that it ended early exactly when some arrivals never came du
     expect report.starts_with("{Site.served()} started") and not report.contains("ended early")
   }
 }
+
+test "the example's sender lets its requests finish when the run ends early" {
+  began = Clock.monotonic()
+  expect each(Ending.all).report("steady 100 for 1m", _ => pretend_to_send()) == """
+    ended early: 100 of 6,000 arrivals came due
+    100 started, 0 late, 0 at the limit, 0 stopped
+    0 failed
+    50%: 300ms
+    90%: 300ms
+    99%: 300ms
+    90% within 500ms: met
+    """
+  expect Clock.monotonic() - began == 1.295s
+}
+
+test "a run that's ended in its final pause is a full pass" {
+  expect each(Ending.all).report("steady 10 for 1s, pause for 5s", _ => pretend_to_send()) == """
+    10 started, 0 late, 0 at the limit, 0 stopped
+    0 failed
+    50%: 300ms
+    90%: 300ms
+    99%: 300ms
+    90% within 500ms: met
+    """
+}
