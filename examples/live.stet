@@ -94,8 +94,8 @@ pub fn load_test(take pacer: Pacer, send: concurrent fn(Request) -> Outcome) -> 
 }
 
 // A response that was cut short by a cancel or a deadline is a failure, and not a quick success.
-fn pretend_to_send() -> Outcome {
-  if tasks.sleep(300ms) is :woke { :success } else { :failure }
+fn pretend_to_send(response_time: Duration = 300ms) -> Outcome {
+  if tasks.sleep(response_time) is :woke { :success } else { :failure }
 }
 
 fn describe(pacer: Pacer) -> Text {

@@ -437,3 +437,29 @@ test "a run that's ended in its final pause is a full pass" {
     90% within 500ms: met
     """
 }
+
+// Responses take from 0s to 6s, so some are within the sender's 5s and some aren't.
+test "however a run ends, each of the example's requests gets its true outcome and wait" (
+  ending: Ending,
+  ends: Ticks,
+  responses: [Ticks; 3],
+) {
+  sim.set_max_delay(0s)
+  times = List.filled_by(20, i => responses[i % 3] * 100ms)
+  began = Clock.monotonic()
+  pacer = ending.after(ends * 5ms, () => {
+    load_test(pacer_with_goal("steady 100 for 200ms", "90% within 3s"), request => {
+      time = times[request.number - 1]
+      outcome = pretend_to_send(time)
+      expect (outcome is :success) == (time < 5s)
+      expect Clock.monotonic() - began == request.started + min(time, 5s)
+      outcome
+    })
+  })
+
+  due = times[..pacer.curve.arrivals_by(ends * 5ms)]
+  expect pacer.counts.total() == due.size and pacer.in_flight.is_empty()
+  sent = due[..pacer.counts.started]
+  expect pacer.failures() == sent.count(time => time >= 5s)
+  expect pacer.scores()[0].good == sent.count(time => time <= 3s)
+}
