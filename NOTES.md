@@ -18,6 +18,7 @@ None.
 10. Every curve that was accepted before rates had units gives the same schedule and the same summary.
 11. I can paste a stretch from the summary into a curve, and it means the same stretch.
 12. The example's report says that it ended early exactly when some of my curve's arrivals never came due.
+13. With the example's own sender, ending a run early never turns a success into a failure.
 
 ## Other rules
 - The rate is 0 before and after the curve. A part of a request carries over from one stretch to the
@@ -69,6 +70,8 @@ None.
 - The command exits with 1 if any goal is broken, unless its output was lost, which is still 3.
 - The command prints a goal in a standard form, so `99.90% within 90s` appears as `99.9% within 1m30s`.
 - In the example, a request that panics counts as started and failed, and frees its place.
+- In the example, the sender's 5s apply whether or not the run ends early. A response that takes exactly 5s
+  is a failure.
 - In the example, a cancel or a deadline stops the pacer at the moment when it's noticed, which may be after
   a freeze. The run then waits for the requests in flight, which adds no misses.
 - In the example, a request that cancels just its own pool may not be noticed until the others have ended.

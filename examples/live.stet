@@ -93,9 +93,14 @@ pub fn load_test(take pacer: Pacer, send: concurrent fn(Request) -> Outcome) -> 
   }
 }
 
-// A response that was cut short by a cancel or a deadline is a failure, and not a quick success.
+const request_timeout = 5s
+
+// Keep your own request inside `uncanceled`, or ending the run early would cut it short, and blame
+// the site. The timeout keeps a site that hangs from holding up the run.
 fn pretend_to_send(response_time: Duration = 300ms) -> Outcome {
-  if tasks.sleep(response_time) is :woke { :success } else { :failure }
+  tasks.uncanceled(request_timeout, () => {
+    if tasks.sleep(response_time) is :woke { :success } else { :failure }
+  })
 }
 
 fn describe(pacer: Pacer) -> Text {

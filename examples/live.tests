@@ -130,10 +130,12 @@ test "in any order of tasks, requests that end together are each counted once" {
   })
 }
 
-test "a response that's cut short by the deadline is a failure, and the goal is decided" {
+test "a caller's own sender is cut short when the run ends, and the goal is decided" {
   sim.set_max_delay(0s)
-  pacer = tasks.limit_waits(1s, () => {
-    load_test(pacer_with_goal("steady 10 for 1m", "71% within 1s"), _ => pretend_to_send())
+  pacer = each(Ending.all).after(1s, () => {
+    load_test(pacer_with_goal("steady 10 for 1m", "71% within 1s"), _ => {
+      if tasks.sleep(300ms) is :woke { :success } else { :failure }
+    })
   })
 
   expect describe(pacer) == """
@@ -436,6 +438,35 @@ test "a run that's ended in its final pause is a full pass" {
     99%: 300ms
     90% within 500ms: met
     """
+}
+
+test "a site that never answers holds up a run for 5s after its last start" {
+  began = Clock.monotonic()
+  expect each(Ending.all).report("steady 100 for 1m", _ => pretend_to_send(forever)) == """
+    ended early: 100 of 6,000 arrivals came due
+    100 started, 0 late, 0 at the limit, 0 stopped
+    100 failed
+    50%: unanswered
+    90%: unanswered
+    99%: unanswered
+    90% within 500ms: broken
+    """
+  expect Clock.monotonic() - began == 5.995s
+}
+
+test "a freeze past both the run's end and the 5s doesn't fail responses that came in time" {
+  // The task that cancels is frozen too, so the arrival that's due as the freeze ends still starts.
+  (ending, counts) = each(
+    (Ending.deadline, "5 started, 199 late, 0 at the limit, 1 stopped"),
+    (Ending.cancel, "6 started, 199 late, 0 at the limit, 0 stopped"),
+  )
+
+  report = ending.report("steady 20 for 1m", request => {
+    if request.number == 5 { Timer.block_core(10s) }
+    pretend_to_send()
+  })
+
+  expect report.lines()[1..3] == [counts, "0 failed"]
 }
 
 // Responses take from 0s to 6s, so some are within the sender's 5s and some aren't.
