@@ -274,3 +274,39 @@ test "a bad curve or option is refused" with scenarios {
     }
   })
 }
+
+test "trouble may begin at the curve's last moment, and run past it" with scenarios {
+  command = "'steady 1 for 500ms'"
+  with_tool(() => {
+    expect percentiles(run_command("{command} --outage 500ms..1h"), "total")
+      == "1 unanswered unanswered unanswered"
+    expect figures(run_command("{command} --slowdown 500ms..1h"), "mean wait") == "2s"
+    expect figures(run_command("{command} --stall 500ms..1h"), "total") == "1 0 1 0"
+  })
+}
+
+test "trouble may begin in a final pause, where no request starts" with scenarios {
+  with_tool(() => {
+    result = run_command("'steady 10 for 1s, pause for 5s' --outage 3s..4s")
+    expect figures(result, "total") == "10 10 0 0" and result.exit_code == 0
+    expect percentiles(result, "total") == "0 50ms 50ms 50ms"
+  })
+}
+
+test "trouble that begins after the curve is refused" with scenarios {
+  option = each("--outage", "--slowdown", "--stall")
+  with_tool(() => {
+    expect run_command("'steady 1 for 500ms' {option} 500.001ms..1h")
+      == refusal("{option} begins after the end of the curve, which lasts 500ms")
+    expect run_command("'steady 100 for 1m' {option} 30s..33s {option} 30m..33m")
+      == refusal("{option} begins after the end of the curve, which lasts 1m0s")
+  })
+}
+
+test "--slow-response is refused with no --slowdown, even if it's the default" with scenarios {
+  time = each("5s", "2s")
+  with_tool(() => {
+    expect run_command("'steady 100 for 1m' --slow-response {time}")
+      == refusal("--slow-response does nothing without a --slowdown")
+  })
+}
