@@ -6,7 +6,7 @@ import ./pacing/goal { Goal }
 import ./pacing/notation
 import ./pacing/pacing { Limits, MaxInFlight, Tolerance }
 import ./report
-import ./scenario { Period, Scenario, Span }
+import ./scenario { Period, Scenario, Span, default_slow_response }
 import ./simulation
 
 // Runs a curve of request rates against made-up response times, and prints a summary.
@@ -19,7 +19,7 @@ data Options {
   max_in_flight: MaxInFlight = 100,  // how many requests may run at once
   response: Span = Span { low: 50ms, high: 50ms },  // how long a response takes, such as 20ms..80ms
   slowdowns: List<Period>,  // requests that start then get slow responses
-  slow_response: Span = Span { low: 2s, high: 2s },  // how long those take
+  slow_response: Span?,  // how long those take (2s by default)
   outages: List<Period>,  // requests that start then fail
   stalls: List<Period>,  // the load generator freezes then
   seed: Int = 1,  // chooses the response times within their range
@@ -33,6 +33,22 @@ Options is cli.Cli {
   slow_response as "--slow-response TIME[..TIME]",
   outages as "--outage FROM..TO",
   stalls as "--stall FROM..TO"
+}
+
+// The command never runs with trouble that begins after the curve.
+claim before simulation.run(curve, _, scenario, _) {
+  every period in scenario.slowdowns + scenario.outages + scenario.stalls {
+    period.low <= curve.length()
+  }
+}
+
+// A slow response that was given is the one that's run, and there's a slowdown to use it.
+claim before simulation.run(_, _, scenario, _) {
+  any cli.read<Options>(_, _, _, _, _) returned options {
+    if options.slow_response is some(given) {
+      scenario.slow_response == given and not scenario.slowdowns.is_empty()
+    }
+  }
 }
 
 fn main() -> u8 {
@@ -56,7 +72,7 @@ fn main() -> u8 {
   scenario = Scenario {
     response: options.response,
     slowdowns: options.slowdowns,
-    slow_response: options.slow_response,
+    slow_response: options.slow_response else default_slow_response,
     outages: options.outages,
     stalls: options.stalls,
     seed: options.seed,

@@ -310,3 +310,39 @@ test "--slow-response is refused with no --slowdown, even if it's the default" w
       == refusal("--slow-response does nothing without a --slowdown")
   })
 }
+
+// Times are a few microseconds, so that they often tie.
+type Micros = Int where 0 <= it <= 6
+type TroubleKind = slowdown | outage | stall
+data Trouble { kind: TroubleKind, from: Micros, extra: Micros }
+type Troubles = List<Trouble> where it.size <= 4
+
+fn Trouble.option(self) -> Text { "--{@kind.name} {@from}us..{@from + 1 + @extra}us" }
+
+test "a run is refused exactly when some of its trouble can't happen" (
+  pause: Micros,
+  troubles: Troubles,
+  gives_slow_response: Bool,
+) with scenarios {
+  var command = "'steady 1000000 for 1us, pause for {1 + pause}us'"
+  var reasons = List<Text>()
+  for trouble in troubles {
+    command.add(" {trouble.option()}")
+    if trouble.from > 2 + pause { reasons.push("--{trouble.kind.name} begins after") }
+  }
+
+  if gives_slow_response {
+    command.add(" --slow-response 2s")
+    if not command.contains("--slowdown") { reasons.push("--slow-response does nothing") }
+  }
+
+  with_tool(() => {
+    result = run_command(command)
+    if reasons.is_empty() {
+      expect result.exit_code == 0 and figures(result, "total") == "1 1 0 0"
+    } else {
+      expect result.exit_code == 2 and result.stdout == ""
+      expect reasons.any(reason => result.stderr.starts_with("pacer: {reason}"))
+    }
+  })
+}

@@ -33,13 +33,15 @@ pub type Period = Span where it.low < it.high, "has to be a range of times, such
 
 fn Span.covers(self, moment: Duration) -> Bool { @low <= moment < @high }
 
+pub const default_slow_response = Span { low: 2s, high: 2s }
+
 // A request that starts in one of the `slowdowns` takes `slow_response` in place of `response`.
 // One that starts in one of the `outages` fails. During the `stalls`, the load generator itself is
 // frozen.
 pub data Scenario {
   response: Span,
   slowdowns: List<Period> = [],
-  slow_response: Span = Span { low: 2s, high: 2s },
+  slow_response: Span = default_slow_response,
   outages: List<Period> = [],
   stalls: List<Period> = [],
   seed: Int = 1,
