@@ -15,10 +15,12 @@ None.
 8. A miss or a failure never gives me a better percentile or verdict than a successful response would have.
 9. Once a goal is met or broken, its verdict never changes. When the run is over and nothing is in flight,
    none is undecided.
-10. Every curve that was accepted before rates had units gives the same schedule and the same summary.
+10. Every curve that was accepted before rates had units gives the same schedule, and the same summary in
+    every run that rule 14 doesn't refuse.
 11. I can paste a stretch from the summary into a curve, and it means the same stretch.
 12. The example's report says that it ended early exactly when some of my curve's arrivals never came due.
 13. With the example's own sender, ending a run early never turns a success into a failure.
+14. The command never runs with trouble that begins after my curve, or an unused `--slow-response`.
 
 ## Other rules
 - The rate is 0 before and after the curve. A part of a request carries over from one stretch to the
@@ -62,6 +64,7 @@ None.
 - In the command, a start or a miss is listed under the stretch in which it was due.
 - In the command, a stall, a slowdown or an outage includes its first moment and not its last. A slowdown or
   an outage goes by when a request starts, and a stall doesn't delay the responses that are on their way.
+- In the command, trouble that begins after the curve is refused even if a stall would delay a start into it.
 - In the command, an outage changes no response time.
 - In the command, a range has two dots. One with three, such as `0s...5s`, is refused.
 - In the command, a seed gives each arrival the same response time, whichever others are missed.

@@ -2,6 +2,7 @@
 import cli
 import io
 import system
+import time
 import ./pacing/goal { Goal }
 import ./pacing/notation
 import ./pacing/pacing { Limits, MaxInFlight, Tolerance }
@@ -33,6 +34,41 @@ Options is cli.Cli {
   slow_response as "--slow-response TIME[..TIME]",
   outages as "--outage FROM..TO",
   stalls as "--stall FROM..TO"
+}
+
+// Options that are each valid, but together would give misleading results.
+type Conflict = after_the_curve(option: Text, curve_length: Duration) | unused_slow_response
+
+Conflict is Shown {
+  fn text(self) -> Text {
+    match self {
+      :after_the_curve(option, length) =>
+        "{option} begins after the end of the curve, which lasts {time.format_duration(length)}"
+      :unused_slow_response => "--slow-response does nothing without a --slowdown"
+    }
+  }
+}
+
+fn check_periods(option: Str, periods: [Period], curve_length: Duration) {
+  if periods.any(period => period.low > curve_length) {
+    fail Conflict.after_the_curve(option, curve_length)
+  }
+}
+
+fn Options.scenario(self, curve_length: Duration) -> Scenario {
+  check_periods("--slowdown", @slowdowns, curve_length)
+  check_periods("--outage", @outages, curve_length)
+  check_periods("--stall", @stalls, curve_length)
+  if @slow_response is not none and @slowdowns.is_empty() { fail Conflict.unused_slow_response }
+
+  Scenario {
+    response: @response,
+    slowdowns: @slowdowns,
+    slow_response: @slow_response else default_slow_response,
+    outages: @outages,
+    stalls: @stalls,
+    seed: @seed,
+  }
 }
 
 // The command never runs with trouble that begins after the curve.
@@ -69,13 +105,8 @@ fn main() -> u8 {
   }
 
   limits = Limits { tolerance: options.tolerance, max_in_flight: options.max_in_flight }
-  scenario = Scenario {
-    response: options.response,
-    slowdowns: options.slowdowns,
-    slow_response: options.slow_response else default_slow_response,
-    outages: options.outages,
-    stalls: options.stalls,
-    seed: options.seed,
+  scenario = options.scenario(curve.length()) catch conflict {
+    return io.report(2, "pacer: {system.unquoted_line(conflict.text())}")
   }
 
   (summary, breakdown, pacer) = simulation.run(curve, limits, scenario, goals)
