@@ -346,3 +346,38 @@ test "a run is refused exactly when some of its trouble can't happen" (
     }
   })
 }
+
+test "a slowdown that's quicker than usual at either end is refused" with scenarios {
+  (options, slow, usual) = each(
+    ("--response 3s", "2s", "3s"),
+    ("--response 20ms..2.000001s", "2s", "20ms..2.000001s"),
+    ("--slow-response 49.999ms", "49.999ms", "50ms"),
+    ("--response 20ms..80ms --slow-response 19ms..5s", "19ms..5s", "20ms..80ms"),
+  )
+
+  with_tool(() => {
+    expect run_command("'steady 10 for 1m' --slowdown 0..30s {options}") == refusal(
+      "--slow-response ({slow}) can't be quicker than --response ({usual}) at either end"
+    )
+  })
+}
+
+test "a slowdown's range may equal or overlap the usual one" with scenarios {
+  options = each("--response 2s", "--response 20ms..80ms --slow-response 50ms..2s")
+  with_tool(() => {
+    result = run_command("'steady 10 for 1m' --slowdown 0..30s {options}")
+    expect result.exit_code == 0 and figures(result, "total") == "600 600 0 0"
+  })
+}
+
+test "a site may take over 2s, with no slowdown or a slower one" with scenarios {
+  command = "'steady 10 for 1m' --response 3s"
+  with_tool(() => {
+    usual = run_command(command)
+    expect figures(usual, "total") == "600 600 0 0" and figures(usual, "mean wait") == "3s"
+
+    slowed = run_command("{command} --slowdown 0..30s --slow-response 5s")
+    expect figures(slowed, "mean wait") == "4s" and percentiles(slowed, "total") == "0 3s 5s 5s"
+    expect usual.exit_code == 0 and slowed.exit_code == 0
+  })
+}
