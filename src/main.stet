@@ -87,6 +87,14 @@ claim before simulation.run(_, _, scenario, _) {
   }
 }
 
+// In a slowdown, neither the best response time nor the worst is better than usual.
+claim before simulation.run(_, _, scenario, _) {
+  if not scenario.slowdowns.is_empty() {
+    scenario.slow_response.low >= scenario.response.low
+      and scenario.slow_response.high >= scenario.response.high
+  }
+}
+
 fn main() -> u8 {
   options = cli.read<Options>("pacer", prints_help: false) catch e {
     if e.reason is not :help { return cli.report(e) }

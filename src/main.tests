@@ -381,3 +381,31 @@ test "a site may take over 2s, with no slowdown or a slower one" with scenarios 
     expect usual.exit_code == 0 and slowed.exit_code == 0
   })
 }
+
+// The times are around the default slow response, and `slow` is none to leave it at that.
+data Responses { low: Micros, high: Micros } where low <= high
+
+fn Responses.range(self) -> Text { "{1_999_997 + @low}us..{1_999_997 + @high}us" }
+
+test "a slowdown is refused exactly when it's quicker, and otherwise never shortens a wait" (
+  usual: Responses,
+  slow: Responses?,
+  seed: u16,
+) with scenarios {
+  command = "'steady 1 for 1s' --seed {seed} --response {usual.range()}"
+  option = if slow is some(given) { "--slow-response {given.range()}" } else { "" }
+  used = slow else Responses { low: 3, high: 3 }
+  with_tool(() => {
+    slowed = run_command("{command} --slowdown 0..1s {option}")
+    if used.low >= usual.low and used.high >= usual.high {
+      expect slowed.exit_code == 0 and longest_wait(slowed) >= longest_wait(run_command(command))
+    } else {
+      expect slowed.exit_code == 2 and slowed.stdout == ""
+    }
+  })
+}
+
+fn longest_wait(result: CommandResult) -> Duration {
+  shown = figures(result, "longest wait") else panic("nothing was started")
+  time.parse_duration(shown) else panic("a wait is a time")
+}
