@@ -20,7 +20,8 @@ None.
 11. I can paste a stretch from the summary into a curve, and it means the same stretch.
 12. The example's report says that it ended early exactly when some of my curve's arrivals never came due.
 13. With the example's own sender, ending a run early never turns a success into a failure.
-14. The command never runs with trouble that begins after my curve, or an unused `--slow-response`.
+14. The command never runs with trouble that begins after my curve, an unused `--slow-response`, or a
+    slowdown whose range is quicker than usual.
 
 ## Other rules
 - The rate is 0 before and after the curve. A part of a request carries over from one stretch to the

@@ -37,7 +37,10 @@ Options is cli.Cli {
 }
 
 // Options that are each valid, but together would give misleading results.
-type Conflict = after_the_curve(option: Text, curve_length: Duration) | unused_slow_response
+type Conflict =
+  | after_the_curve(option: Text, curve_length: Duration)
+  | unused_slow_response
+  | quicker_slowdown(slow: Span, usual: Span)
 
 Conflict is Shown {
   fn text(self) -> Text {
@@ -45,6 +48,8 @@ Conflict is Shown {
       :after_the_curve(option, length) =>
         "{option} begins after the end of the curve, which lasts {time.format_duration(length)}"
       :unused_slow_response => "--slow-response does nothing without a --slowdown"
+      :quicker_slowdown(slow, usual) =>
+        "--slow-response ({slow}) can't be quicker than --response ({usual}) at either end"
     }
   }
 }
@@ -61,10 +66,15 @@ fn Options.scenario(self, curve_length: Duration) -> Scenario {
   check_periods("--stall", @stalls, curve_length)
   if @slow_response is not none and @slowdowns.is_empty() { fail Conflict.unused_slow_response }
 
+  slow_response = @slow_response else default_slow_response
+  if not @slowdowns.is_empty() and slow_response.is_quicker_than(@response) {
+    fail Conflict.quicker_slowdown(slow_response, @response)
+  }
+
   Scenario {
     response: @response,
     slowdowns: @slowdowns,
-    slow_response: @slow_response else default_slow_response,
+    slow_response,
     outages: @outages,
     stalls: @stalls,
     seed: @seed,

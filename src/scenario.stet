@@ -28,6 +28,8 @@ pub Span is FromText {
   }
 }
 
+pub fn Span.is_quicker_than(self, other: Span) -> Bool { @low < other.low or @high < other.high }
+
 // A part of the run, which includes its `low` and not its `high`.
 pub type Period = Span where it.low < it.high, "has to be a range of times, such as 10s..15s"
 
