@@ -494,3 +494,14 @@ test "however a run ends, each of the example's requests gets its true outcome a
   expect pacer.failures() == sent.count(time => time >= 5s)
   expect pacer.scores()[0].good == sent.count(time => time <= 3s)
 }
+
+test "a run that's ended before its first arrival returns at once, and breaks its goal" {
+  began = Clock.monotonic()
+  expect each(Ending.all).report("pause for 5s, steady 10 for 1s", _ => pretend_to_send()) == """
+    ended early: 0 of 10 arrivals came due
+    0 started, 0 late, 0 at the limit, 0 stopped
+    0 failed
+    90% within 500ms: broken
+    """
+  expect Clock.monotonic() - began == 1s
+}

@@ -409,3 +409,59 @@ fn longest_wait(result: CommandResult) -> Duration {
   shown = figures(result, "longest wait") else panic("nothing was started")
   time.parse_duration(shown) else panic("a wait is a time")
 }
+
+test "a response that takes no time meets a goal of 0s" with scenarios {
+  with_tool(() => {
+    result =
+      run_command("'steady 10 for 1s' --response 0s --max-in-flight 1 --goal '100% within 0s'")
+    expect figures(result, "total") == "10 10 0 0" and figures(result, "most in flight") == "1"
+    expect figures(result, "mean wait") == "0s" and figures(result, "longest wait") == "0s"
+    expect figures(result, "last response at") == "950ms"
+    expect percentiles(result, "total") == "0 0s 0s 0s"
+    expect result.stdout.ends_with("\n100% within 0s: met, 10 of 10 good\n")
+    expect result.exit_code == 0
+  })
+}
+
+test "starts that go together after a stall still keep to the limit" with scenarios {
+  with_tool(() => {
+    result = run_command("'steady 10 for 1s' --stall 0..500ms --tolerance 1s --max-in-flight 2")
+    expect figures(result, "total") == "10 7 0 3"
+    expect figures(result, "mean wait") == "164.285ms"
+    expect figures(result, "longest wait") == "500ms"
+    expect figures(result, "last response at") == "1s"
+    expect percentiles(result, "total") == "0 50ms unanswered unanswered"
+  })
+}
+
+test "a stall doesn't delay a response that's on its way" with scenarios {
+  with_tool(() => {
+    result = run_command("'steady 1 for 1s' --response 100ms --stall 550ms..1s")
+    expect figures(result, "total") == "1 1 0 0"
+    expect figures(result, "last response at") == "600ms" and longest_wait(result) == 100ms
+  })
+}
+
+test "a slow failure holds its place, and counts toward the mean and longest waits" with scenarios {
+  trouble = "--slowdown 0..500ms --outage 0..500ms"
+  with_tool(() => {
+    result = run_command("'steady 2 for 1s' {trouble} --max-in-flight 1")
+    expect figures(result, "total") == "2 1 0 1"
+    expect figures(result, "mean wait") == "2s" and figures(result, "longest wait") == "2s"
+    expect figures(result, "last response at") == "2.25s"
+    expect percentiles(result, "total") == "1 unanswered unanswered unanswered"
+    expect result.exit_code == 0
+  })
+}
+
+test "a goal can be met though a rounded percentile is above its time" with scenarios {
+  goals = "--goal '100% within 1005ms' --goal '100% within 1s'"
+  with_tool(() => {
+    result = run_command("'steady 10 for 1s' --response 1001ms {goals}")
+    expect figures(result, "longest wait") == "1.001s"
+    expect percentiles(result, "total") == "0 1.01s 1.01s 1.01s"
+    expect result.stdout.lines().last_items(2)
+      == ["100% within 1.005s: met, 10 of 10 good", "100% within 1s: broken, 0 of 10 good"]
+    expect result.exit_code == 1
+  })
+}
