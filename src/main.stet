@@ -127,9 +127,9 @@ fn main() -> u8 {
     return io.report(2, "pacer: {system.unquoted_line(conflict.text())}")
   }
 
-  (summary, breakdown, pacer) = simulation.run(curve, limits, scenario, goals)
-  is_broken = pacer.scores().any(score => score.verdict is :broken)
-  print(report.text(pacer, summary, breakdown), exit_code: if is_broken { 1 } else { 0 })
+  summary = simulation.run(curve, limits, scenario, goals)
+  is_broken = summary.pacer.scores().any(score => score.verdict is :broken)
+  print(report.text(summary), exit_code: if is_broken { 1 } else { 0 })
 }
 
 // Returns `exit_code`, unless the output was lost.

@@ -8,12 +8,13 @@ import ./pacing/goal { Score }
 import ./pacing/notation
 import ./pacing/pacing { Counts, Pacer }
 import ./pacing/ranking { Share }
-import ./simulation { Summary }
+import ./simulation { Summary, Traffic }
 
-pub fn text(pacer: Pacer, summary: Summary, breakdown: Breakdown) -> Text {
+pub fn text(summary: Summary) -> Text {
+  pacer = summary.pacer
   var sections: List<Text> = [
-    counts_table(pacer.curve, summary.counts, breakdown),
-    responses_table(summary),
+    counts_table(pacer.curve, pacer.counts, summary.breakdown),
+    traffic_table(summary.traffic, pacer.counts),
     percentiles_table(pacer),
   ]
 
@@ -48,13 +49,13 @@ fn counts_row(label: Str, scheduled: Int, counts: Counts) -> List<Text> {
   cells
 }
 
-fn responses_table(summary: Summary) -> Text {
-  var rows: List<List<Text>> = [["most in flight", summary.peak_in_flight.with_commas()]]
-  if summary.counts.started > 0 {
-    mean_wait = Int(summary.total_wait_micros / summary.counts.started) * 1us
+fn traffic_table(traffic: Traffic, counts: Counts) -> Text {
+  var rows: List<List<Text>> = [["most in flight", traffic.peak_in_flight.with_commas()]]
+  if counts.started > 0 {
+    mean_wait = Int(traffic.total_wait_micros / counts.started) * 1us
     rows.push(["mean wait", time.format_duration(mean_wait)])
-    rows.push(["longest wait", time.format_duration(summary.longest_wait)])
-    rows.push(["last response at", time.format_duration(summary.last_response)])
+    rows.push(["longest wait", time.format_duration(traffic.longest_wait)])
+    rows.push(["last response at", time.format_duration(traffic.last_response)])
   }
 
   unicode.format_table(rows, [:left, :left])

@@ -11,15 +11,14 @@ test "what was scheduled comes from the curve, whatever was counted" {
 }
 
 test "the mean wait is over the requests that were started" {
-  summary = Summary {
-    counts: Counts { started: 4, late: 3, at_limit: 1 },
+  traffic = Traffic {
     peak_in_flight: 2,
     total_wait_micros: 1_000_000,
     longest_wait: 700ms,
     last_response: 90s,
   }
 
-  expect responses_table(summary) == """
+  expect traffic_table(traffic, Counts { started: 4, late: 3, at_limit: 1 }) == """
     most in flight    2
     mean wait         250ms
     longest wait      700ms

@@ -5,12 +5,19 @@ part simulation_lemmas
 import ./breakdown { Breakdown }
 import ./pacing/curve as curves { Curve }
 import ./pacing/goal { Goal }
-import ./pacing/pacing { Counts, Decision, Limits, Outcome, Pacer, Request }
+import ./pacing/pacing { Decision, Limits, Outcome, Pacer, Request }
 import ./scenario { Scenario }
 
-// A wait runs from when a request was due until its response.
+// The results of a run, which the command prints.
 pub data Summary {
-  counts: Counts = Counts {},
+  pacer: Pacer,  // has the counts, the failures, the percentiles and the goals' scores
+  breakdown: Breakdown,
+  traffic: Traffic,
+}
+
+// The figures that a pacer doesn't keep, over the requests that were started. A wait runs from when
+// a request was due until its response.
+pub data Traffic {
   peak_in_flight: Int = 0,
   total_wait_micros: i128 = 0,
   longest_wait: Duration = 0s,
@@ -26,14 +33,14 @@ type Simulation {
   breakdown: Breakdown,
   now: Duration = 0s,
   responses: Heap<Response> = Heap(),
-  summary: Summary = Summary {},
+  traffic: Traffic = Traffic {},
 }
   claim @breakdown.follows(@pacer.curve) and @breakdown.adds_up_to(@pacer.counts)
   claim @pacer.latest <= @now
   claim not @pacer.is_stopped and @pacer.counts.stopped == 0
   claim answer_each_once(@responses.items(), @pacer.in_flight)
-  claim @pacer.in_flight.size <= @summary.peak_in_flight <= @pacer.limits.max_in_flight
-  claim total_wait_fits(@summary, @pacer)
+  claim @pacer.in_flight.size <= @traffic.peak_in_flight <= @pacer.limits.max_in_flight
+  claim total_wait_fits(@traffic, @pacer)
 
 // Each request in flight has one response on its way, which follows its start.
 spec fn answer_each_once(responses: [Response], in_flight: Map<Int, Request>) -> Bool {
@@ -52,8 +59,8 @@ spec fn have_distinct_numbers(responses: [Response]) -> Bool {
 }
 
 // No Duration is more than 2^60 microseconds.
-spec fn total_wait_fits(summary: Summary, pacer: Pacer) -> Bool {
-  0 <= summary.total_wait_micros <= (pacer.counts.started - pacer.in_flight.size) * (1 << 60)
+spec fn total_wait_fits(traffic: Traffic, pacer: Pacer) -> Bool {
+  0 <= traffic.total_wait_micros <= (pacer.counts.started - pacer.in_flight.size) * (1 << 60)
 }
 
 // Each step but the last either counts an arrival, or waits until one is due.
@@ -62,26 +69,22 @@ spec fn Simulation.steps_left(self) -> Int {
   2 * (@pacer.curve.arrivals() - @pacer.counts.total()) + if is_waiting { 1 } else { 0 }
 }
 
-// Runs the whole curve, and then lets the requests that are in flight finish. The pacer that
-// it returns has the failures, the percentiles and the goals' scores.
-pub fn run(
-  curve: Curve,
-  limits: Limits,
-  scenario: Scenario,
-  goals: [Goal] = [],
-) -> (Summary, Breakdown, Pacer) {
+// Runs the whole curve, and then lets the requests that are in flight finish.
+pub fn run(curve: Curve, limits: Limits, scenario: Scenario, goals: [Goal] = []) -> Summary {
+  spec counts = result.pacer.counts
+
   // Each row adds up to what the curve scheduled, and each column to its total.
-  claim result.0.counts.total() == curve.arrivals()
-  claim result.1.follows(curve) and result.1.adds_up_to(result.0.counts)
-  claim every row in result.1.rows { row.counts.total() == row.scheduled }
+  claim counts.total() == curve.arrivals()
+  claim result.breakdown.follows(curve) and result.breakdown.adds_up_to(counts)
+  claim every row in result.breakdown.rows { row.counts.total() == row.scheduled }
 
   // It never stops early, so the summary needs no column for that reason.
-  claim result.0.counts.stopped == 0 and every row in result.1.rows { row.counts.stopped == 0 }
+  claim counts.stopped == 0 and every row in result.breakdown.rows { row.counts.stopped == 0 }
 
   // No goal is left undecided, so a run that broke none has met them all.
-  claim every score in result.2.scores() { score.verdict is not :undecided }
+  claim every score in result.pacer.scores() { score.verdict is not :undecided }
 
-  claim result.0.peak_in_flight <= limits.max_in_flight
+  claim result.traffic.peak_in_flight <= limits.max_in_flight
   claim never panics
   claim terminates
 
@@ -104,11 +107,7 @@ pub fn run(
     sum_without(rows, i, row => row.counts.stopped)
   }
 
-  (
-    Summary { ..simulation.summary, counts: simulation.pacer.counts },
-    simulation.breakdown,
-    simulation.pacer,
-  )
+  Summary { pacer: simulation.pacer, breakdown: simulation.breakdown, traffic: simulation.traffic }
 }
 
 fn Simulation.new(curve: Curve, limits: Limits, goals: [Goal] = []) -> Simulation {
@@ -142,7 +141,7 @@ fn Simulation.step(edit self, scenario: Scenario) -> Decision {
         response,
         before.pacer.in_flight,
       )
-      @summary.peak_in_flight = max(@summary.peak_in_flight, @pacer.in_flight.size)
+      @traffic.peak_in_flight = max(@traffic.peak_in_flight, @pacer.in_flight.size)
     }
     :wait(until) => @now = scenario.wake_time(until)
     :done => {}
@@ -162,7 +161,7 @@ fn Simulation.deliver_responses(edit self, now: Duration) {
 
   while @responses.peek() is some(response) and response.ends <= now {
     invariant answer_each_once(@responses.items(), @pacer.in_flight)
-    invariant total_wait_fits(@summary, @pacer)
+    invariant total_wait_fits(@traffic, @pacer)
     decreases @responses.size
 
     spec before = @responses.items()
@@ -171,9 +170,9 @@ fn Simulation.deliver_responses(edit self, now: Duration) {
       panic("each request has one response, which follows its start")
     }
 
-    @summary.total_wait_micros += wait.micros()
-    @summary.longest_wait = max(@summary.longest_wait, wait)
-    @summary.last_response = response.ends
+    @traffic.total_wait_micros += wait.micros()
+    @traffic.longest_wait = max(@traffic.longest_wait, wait)
+    @traffic.last_response = response.ends
     @responses.pop(ends_sooner)
     proof response_removed(before, @responses.items(), first)
   }

@@ -1,4 +1,5 @@
 import ./pacing/notation
+import ./pacing/pacing { Counts }
 import ./pacing/stretch { Rate }
 import ./scenario { Period, Span }
 
@@ -7,12 +8,13 @@ fn answering_in(response: Duration) -> Scenario {
 }
 
 fn run_text(text: Str, max_in_flight: pacing.MaxInFlight, scenario: Scenario) -> Summary {
-  run(notation.parse(text), Limits { tolerance: 10ms, max_in_flight }, scenario).0
+  run(notation.parse(text), Limits { tolerance: 10ms, max_in_flight }, scenario)
 }
 
 test "slow responses pile up, and are all waited for" {
-  expect run_text("steady 10 for 1s", 100, answering_in(1m)) == Summary {
-    counts: Counts { started: 10 },
+  summary = run_text("steady 10 for 1s", 100, answering_in(1m))
+  expect summary.pacer.counts == Counts { started: 10 }
+  expect summary.traffic == Traffic {
     peak_in_flight: 10,
     total_wait_micros: 600_000_000,
     longest_wait: 1m,
@@ -21,27 +23,29 @@ test "slow responses pile up, and are all waited for" {
 }
 
 test "a response that ends just as an arrival is due makes room for it" {
-  expect run_text("steady 10 for 1s", 1, answering_in(100ms)).counts == Counts { started: 10 }
-  expect run_text("steady 10 for 1s", 1, answering_in(100ms + 1us)).counts
+  expect run_text("steady 10 for 1s", 1, answering_in(100ms)).pacer.counts == Counts { started: 10 }
+  expect run_text("steady 10 for 1s", 1, answering_in(100ms + 1us)).pacer.counts
     == Counts { started: 5, at_limit: 5 }
 }
 
 test "a curve with no arrivals starts nothing" {
-  expect run_text("pause for 1h", 1, answering_in(1s)) == Summary {}
+  summary = run_text("pause for 1h", 1, answering_in(1s))
+  expect summary.pacer.counts == Counts {} and summary.traffic == Traffic {}
 }
 
 test "a stall misses all but the arrivals that are within the tolerance" {
   stalled = Scenario { ..answering_in(1ms), stalls: [Span { low: 1s, high: 2s }] }
   summary = run_text("steady 1000 for 3s", 100, stalled)
-  expect summary.counts == Counts { started: 2010, late: 990 }
-  expect summary.longest_wait == 10.5ms
+  expect summary.pacer.counts == Counts { started: 2010, late: 990 }
+  expect summary.traffic.longest_wait == 10.5ms
 }
 
 test "a slowdown fills the places, and the schedule carries on" {
   slowed = Scenario { ..answering_in(1ms), slowdowns: [Span { low: 1s, high: 2s }] }
 
   // The five requests from 1.05s to 1.45s each take 2s, so there's no room again until 3.05s.
-  expect run_text("steady 10 for 4s", 5, slowed).counts == Counts { started: 25, at_limit: 15 }
+  expect run_text("steady 10 for 4s", 5, slowed).pacer.counts
+    == Counts { started: 25, at_limit: 15 }
 }
 
 test "whatever the responses, each arrival is decided once and starts on its schedule" (
@@ -81,7 +85,8 @@ test "whatever the responses, each arrival is decided once and starts on its sch
 
 test "a response is waited for even if it takes a century" {
   summary = run_text("steady 1 for 1s", 1, answering_in(876_000h))
-  expect summary.longest_wait == 876_000h and summary.last_response == 876_000h + 500ms
+  expect summary.traffic.longest_wait == 876_000h
+    and summary.traffic.last_response == 876_000h + 500ms
 }
 
 // Times are multiples of 5ms and rates are round, so that events often fall on the same moment.
@@ -116,14 +121,12 @@ fn Window.period(self) -> Period {
 
 data Answer { row: Int, wait: Duration, has_failed: Bool }
 
-// Decides each arrival by itself, with no pacer and no heap. Also gives the counts for each
-// stretch, and how each request was answered.
-fn model(
-  curve: Curve,
-  limits: Limits,
-  scenario: Scenario,
-) -> (Summary, List<Counts>, List<Answer>) {
-  var summary = Summary {}, rows = List.filled(curve.stretches.size, Counts {})
+// `rows` has the counts for each stretch, and `answers` has one for each request that was started.
+data Expected { counts: Counts, rows: List<Counts>, traffic: Traffic, answers: List<Answer> }
+
+// Decides each arrival by itself, with no pacer and no heap.
+fn model(curve: Curve, limits: Limits, scenario: Scenario) -> Expected {
+  var traffic = Traffic {}, rows = List.filled(curve.stretches.size, Counts {})
   var ends = List<Duration>(), answers = List<Answer>(), row = 0, row_began = 0s
   for number in 1..=curve.arrivals() {
     due = curve.due_time(number) else panic("each arrival has a due time")
@@ -151,20 +154,20 @@ fn model(
       has_failed = scenario.outages.any(outage => outage.low <= tried < outage.high)
       answers.push(Answer { row, wait: end - due, has_failed })
       rows[row].started += 1
-      summary.peak_in_flight = max(summary.peak_in_flight, running + 1)
-      summary.total_wait_micros += (end - due).micros()
-      summary.longest_wait = max(summary.longest_wait, end - due)
-      summary.last_response = max(summary.last_response, end)
+      traffic.peak_in_flight = max(traffic.peak_in_flight, running + 1)
+      traffic.total_wait_micros += (end - due).micros()
+      traffic.longest_wait = max(traffic.longest_wait, end - due)
+      traffic.last_response = max(traffic.last_response, end)
     }
   }
 
-  summary.counts = Counts {
+  total = Counts {
     started: rows.sum(counts => counts.started),
     late: rows.sum(counts => counts.late),
     at_limit: rows.sum(counts => counts.at_limit),
   }
 
-  (summary, rows, answers)
+  Expected { counts: total, rows, traffic, answers }
 }
 
 test "a run and its breakdown match a model that looks at every arrival" (setup: Setup) {
@@ -179,15 +182,17 @@ test "a run and its breakdown match a model that looks at every arrival" (setup:
     seed: setup.seed,
   }
 
-  (summary, by_stretch, pacer) = run(drawn, limits, scenario)
-  (expected, rows, answers) = model(drawn, limits, scenario)
-  expect summary == expected
-  expect by_stretch.rows.map(row => row.counts) == rows
-  expect by_stretch.rows.map(row => row.scheduled) == rows.map(counts => counts.total())
-  for index, counts in rows {
+  summary = run(drawn, limits, scenario)
+  pacer = summary.pacer
+  rows = summary.breakdown.rows
+  expected = model(drawn, limits, scenario)
+  expect pacer.counts == expected.counts and summary.traffic == expected.traffic
+  expect rows.map(row => row.counts) == expected.rows
+  expect rows.map(row => row.scheduled) == expected.rows.map(counts => counts.total())
+  for index, counts in expected.rows {
     expect pacer.failures(index)
-      == answers.count(answer => answer.row == index and answer.has_failed)
-    waits = answers
+      == expected.answers.count(answer => answer.row == index and answer.has_failed)
+    waits = expected.answers
       .filter(answer => answer.row == index and not answer.has_failed)
       .map(answer => answer.wait.micros())
       .sorted()
