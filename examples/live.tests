@@ -1,13 +1,30 @@
 import sim
-import ../src/pacing/curve { Curve }
-import ../src/pacing/pacing { Counts }
+import ../src/pacing/pacing { Counts, MaxInFlight, Tolerance }
 
-// The counts of a run in which every request succeeds, unless it panics.
-fn run_counts(take pacer: Pacer, send: concurrent fn(Request)) -> Counts {
-  load_test(pacer, request => {
-    send(request)
-    :success
-  }).counts
+// Every test describes its load test with one of these, and runs it with `run`.
+data Load {
+  curve: Text,
+  tolerance: Tolerance = 20ms,
+  max_in_flight: MaxInFlight = 100,
+  goals: List<Text> = [],
+}
+
+fn Load.run(self, send: concurrent fn(Request) -> Outcome) -> Pacer {
+  limits = Limits { tolerance: @tolerance, max_in_flight: @max_in_flight }
+  goals = @goals.map(goal => notation.parse_goal(goal))
+  load_test(Pacer.new(notation.parse(@curve), limits, goals), send)
+}
+
+// A sender that succeeds even if the end of the run cuts its wait short.
+fn succeed_after(time: Duration) -> Outcome {
+  _ = tasks.sleep(time)
+  :success
+}
+
+// A sender that the end of the run can't cut short.
+fn succeed_uncanceled_after(time: Duration) -> Outcome {
+  _ = tasks.uncanceled(1h, () => Timer.sleep(time))
+  :success
 }
 
 shared port Site = Visitors { enter, leave, peak, served }
@@ -26,87 +43,79 @@ fn Visitors.served(self) -> Int { @numbers.size }
 
 test "with requests running at once, the limit holds and every arrival is counted"
     with Site = Visitors {} {
-  limits = Limits { tolerance: 20ms, max_in_flight: 3 }
+  load = Load { curve: "steady 20 for 1s", max_in_flight: 3 }
   simulate(() => {
-    counts = run_counts(Pacer.new(notation.parse("steady 20 for 1s"), limits), request => {
+    pacer = load.run(request => {
       Site.enter(request.number)
       _ = tasks.sleep((1 + request.number % 4) * 100ms)
       Site.leave()
+      :success
     })
 
-    expect counts.total() == 20 and counts.started == Site.served()
+    expect pacer.counts.total() == 20 and pacer.counts.started == Site.served()
   })
 
   expect Site.peak() <= 3
 }
 
 test "responses that take an hour don't hold up the next request" {
-  limits = Limits { tolerance: 2ms, max_in_flight: 100 }
-  counts =
-    run_counts(Pacer.new(notation.parse("steady 20 for 5s"), limits), _ => { _ = tasks.sleep(1h) })
-  expect counts == Counts { started: 100 }
+  load = Load { curve: "steady 20 for 5s", tolerance: 2ms }
+  expect load.run(_ => succeed_after(1h)).counts == Counts { started: 100 }
 }
 
 test "the pool has no limit of its own, even with thousands of requests in flight" {
-  limits = Limits { tolerance: 2ms, max_in_flight: 5000 }
-  counts = run_counts(Pacer.new(notation.parse("steady 100 for 50s"), limits), _ => {
-    _ = tasks.sleep(1h)
-  })
-
-  expect counts == Counts { started: 5000 }
+  load = Load { curve: "steady 100 for 50s", tolerance: 2ms, max_in_flight: 5000 }
+  expect load.run(_ => succeed_after(1h)).counts == Counts { started: 5000 }
 }
 
 test "each request is sent at its time, and its response frees its place" {
   // Arrivals are 50ms apart, so the one place is free again for every third.
-  limits = Limits { tolerance: 2ms, max_in_flight: 1 }
+  load = Load { curve: "steady 20 for 3s", tolerance: 2ms, max_in_flight: 1 }
   began = Clock.monotonic()
-  counts = run_counts(Pacer.new(notation.parse("steady 20 for 3s"), limits), request => {
+  pacer = load.run(request => {
     expect request.number % 3 == 1 and request.due == request.number * 50ms - 25ms
     expect request.due <= Clock.monotonic() - began <= request.due + 2ms
-    _ = tasks.sleep(120ms)
+    succeed_after(120ms)
   })
 
-  expect counts == Counts { started: 20, at_limit: 40 }
+  expect pacer.counts == Counts { started: 20, at_limit: 40 }
 }
 
 test "nothing comes between a sleep and the next try" {
   sim.set_max_delay(0s)
-  limits = Limits { tolerance: 0s, max_in_flight: 1 }
-  expect run_counts(Pacer.new(notation.parse("steady 500 for 1s"), limits), _ => {})
-    == Counts { started: 500 }
+  load = Load { curve: "steady 500 for 1s", tolerance: 0s, max_in_flight: 1 }
+  expect load.run(_ => :success).counts == Counts { started: 500 }
 }
 
 test "a request that holds the core makes the next ones late, and no burst follows" {
   // The core is held from 25ms to 525ms, when arrival 11 is due.
-  limits = Limits { tolerance: 5ms, max_in_flight: 100 }
+  load = Load { curve: "steady 20 for 1s", tolerance: 5ms }
   began = Clock.monotonic()
-  counts = run_counts(Pacer.new(notation.parse("steady 20 for 1s"), limits), request => {
+  pacer = load.run(request => {
     expect Clock.monotonic() - began <= request.due + 5ms
     if request.number == 1 { Timer.block_core(500ms) }
+    :success
   })
 
-  expect counts == Counts { started: 11, late: 9 }
+  expect pacer.counts == Counts { started: 11, late: 9 }
 }
 
 test "a request that panics frees its place" {
   sim.allow_panics(1)
-  limits = Limits { tolerance: 2ms, max_in_flight: 1 }
-  counts = run_counts(Pacer.new(notation.parse("steady 20 for 1s"), limits), request => {
+  load = Load { curve: "steady 20 for 1s", tolerance: 2ms, max_in_flight: 1 }
+  pacer = load.run(request => {
     if request.number == 3 { panic("a bug in the tester's request") }
+    :success
   })
 
-  expect counts == Counts { started: 20 }
-}
-
-fn pacer_with_goal(curve: Str, goal: Str) -> Pacer {
-  limits = Limits { tolerance: 20ms, max_in_flight: 100 }
-  Pacer.new(notation.parse(curve), limits, [notation.parse_goal(goal)])
+  expect pacer.counts == Counts { started: 20 }
 }
 
 test "the sender says whether its request succeeded, and a panic is a failure" {
   sim.set_max_delay(0s)
   sim.allow_panics(2)
-  pacer = load_test(pacer_with_goal("steady 10 for 1s", "70% within 250ms"), request => {
+  load = Load { curve: "steady 10 for 1s", goals: ["70% within 250ms"] }
+  pacer = load.run(request => {
     _ = tasks.sleep(250ms)
     if request.number is 3 | 10 { panic("a bug in the tester's request") }
     if request.number == 5 { :failure } else { :success }
@@ -119,8 +128,9 @@ test "the sender says whether its request succeeded, and a panic is a failure" {
 
 test "in any order of tasks, requests that end together are each counted once" {
   sim.set_max_delay(0s)
+  load = Load { curve: "steady 10 for 600ms", goals: ["60% within 1s"] }
   simulate(only: [], () => {
-    pacer = load_test(pacer_with_goal("steady 10 for 600ms", "60% within 1s"), request => {
+    pacer = load.run(request => {
       _ = tasks.sleep(1s - request.started)
       if request.number % 2 == 0 { :failure } else { :success }
     })
@@ -132,10 +142,9 @@ test "in any order of tasks, requests that end together are each counted once" {
 
 test "a caller's own sender is cut short when the run ends, and the goal is decided" {
   sim.set_max_delay(0s)
+  load = Load { curve: "steady 10 for 1m", goals: ["71% within 1s"] }
   pacer = each(Ending.all).after(1s, () => {
-    load_test(pacer_with_goal("steady 10 for 1m", "71% within 1s"), _ => {
-      if tasks.sleep(300ms) is :woke { :success } else { :failure }
-    })
+    load.run(_ => if tasks.sleep(300ms) is :woke { :success } else { :failure })
   })
 
   expect describe(pacer) == """
@@ -162,14 +171,10 @@ BusyCore is Clock {
 }
 
 test "responses still free their places when a try takes as long as the gap between arrivals" {
-  limits = Limits { tolerance: 20ms, max_in_flight: 2 }
+  load = Load { curve: "steady 1000 for 1s", max_in_flight: 2 }
   with Clock = BusyCore {} {
-    counts = run_counts(Pacer.new(notation.parse("steady 1000 for 1s"), limits), _ => {
-      _ = tasks.sleep(100ms)
-    })
-
     // Each of the two places is used ten times.
-    expect counts == Counts { started: 20, at_limit: 980 }
+    expect load.run(_ => succeed_after(100ms)).counts == Counts { started: 20, at_limit: 980 }
   }
 }
 
@@ -183,12 +188,10 @@ Oversleeper is Timer {
   fn sleep(self, time: Duration) -> Timer.sleep { Timer.sleep(time + time * @extra / 1000) }
 }
 
-fn counts_after_pause(pause: Str, extra: Thousandths) -> Counts {
-  sim.set_max_delay(0s)
-  curve = notation.parse("pause for {pause}, steady 0.1 for 30s, steady 100 for 100ms")
-  with Timer = Oversleeper { extra } {
-    run_counts(Pacer.new(curve, Limits { tolerance: 2ms, max_in_flight: 1 }), _ => {})
-  }
+// It has 13 arrivals.
+fn Load.after_pause(pause: Str) -> Load {
+  curve = "pause for {pause}, steady 0.1 for 30s, steady 100 for 100ms"
+  Load { curve, tolerance: 2ms, max_in_flight: 1 }
 }
 
 type Seconds = Int where 1 <= it <= 99 * 365 * 86_400
@@ -201,83 +204,110 @@ test "an idle generator is on time after any pause" (
   halvings: Halvings,
   extra: Thousandths,
 ) {
-  pause = max(1, longest >> halvings)
-  expect counts_after_pause("{pause}s", extra) == Counts { started: 13 }
+  sim.set_max_delay(0s)
+  load = Load.after_pause("{max(1, longest >> halvings)}s")
+  with Timer = Oversleeper { extra } {
+    expect load.run(_ => :success).counts == Counts { started: 13 }
+  }
 }
 
 test "a pause may be longer than `forever`" {
-  expect counts_after_pause(each("1005075627s", "99y"), 5) == Counts { started: 13 }
+  sim.set_max_delay(0s)
+  load = Load.after_pause(each("1005075627s", "99y"))
+  with Timer = Oversleeper { extra: 5 } {
+    expect load.run(_ => :success).counts == Counts { started: 13 }
+  }
 }
 
 test "a run ends at its caller's deadline" {
-  pacer = Pacer.new(notation.parse("steady 20 for 1m"), Limits { tolerance: 2ms, max_in_flight: 1 })
-  expect tasks.within(1s, () => run_counts(pacer, _ => {})) == :cut_short(Counts { started: 20 })
-}
-
-fn counts_by_deadline(send: concurrent fn(Request)) -> Counts {
-  sim.set_max_delay(0s)
-  limits = Limits { tolerance: 20ms, max_in_flight: 100 }
-  pacer = Pacer.new(notation.parse("steady 20 for 1m"), limits)
-  :cut_short(counts) =
-    tasks.within(1s, () => run_counts(pacer, send)) else panic("it ran to its end")
-  counts
+  load = Load { curve: "steady 20 for 1m", tolerance: 2ms, max_in_flight: 1 }
+  expect tasks.within(1s, () => load.run(_ => :success).counts)
+    == :cut_short(Counts { started: 20 })
 }
 
 test "a generator that's frozen past its deadline counts what came due meanwhile" {
   // The core is held from 225ms to 2.225s, when arrival 45 is due.
-  counts = counts_by_deadline(request => if request.number == 5 { Timer.block_core(2s) })
-  expect counts == Counts { started: 5, late: 39, stopped: 1 }
-}
+  sim.set_max_delay(0s)
+  load = Load { curve: "steady 20 for 1m" }
+  counts = tasks.within(
+    1s,
+    () => load.run(request => {
+      if request.number == 5 { Timer.block_core(2s) }
+      :success
+    }).counts,
+  )
 
-fn wait_regardless(time: Duration) { _ = tasks.uncanceled(1h, () => Timer.sleep(time)) }
+  expect counts == :cut_short(Counts { started: 5, late: 39, stopped: 1 })
+}
 
 test "nothing starts after the deadline, though a sleep ended before it" {
   // The freeze begins while the generator is asleep until 275ms.
-  counts = counts_by_deadline(request => if request.number == 5 {
-    _ = tasks.sleep(10ms)
-    Timer.block_core(1990ms)
-  })
+  sim.set_max_delay(0s)
+  load = Load { curve: "steady 20 for 1m" }
+  counts = tasks.within(
+    1s,
+    () => load.run(request => {
+      if request.number == 5 {
+        _ = tasks.sleep(10ms)
+        Timer.block_core(1990ms)
+      }
 
-  expect counts == Counts { started: 5, late: 39, stopped: 1 }
+      :success
+    }).counts,
+  )
+
+  expect counts == :cut_short(Counts { started: 5, late: 39, stopped: 1 })
 }
 
 test "waiting for requests in flight after the deadline adds no misses" {
+  sim.set_max_delay(0s)
+  load = Load { curve: "steady 20 for 1m" }
   began = Clock.monotonic()
-  expect counts_by_deadline(_ => wait_regardless(3s)) == Counts { started: 20 }
+  counts = tasks.within(1s, () => load.run(_ => succeed_uncanceled_after(3s)).counts)
+  expect counts == :cut_short(Counts { started: 20 })
   expect Clock.monotonic() - began == 3.975s
 }
 
-test "nor does waiting for them after a freeze" {
-  counts = counts_by_deadline(request => {
-    if request.number == 5 { Timer.block_core(2s) }
-    wait_regardless(3s)
-  })
+test "waiting for requests in flight after a freeze past the deadline adds no misses" {
+  sim.set_max_delay(0s)
+  load = Load { curve: "steady 20 for 1m" }
+  counts = tasks.within(
+    1s,
+    () => load.run(request => {
+      if request.number == 5 { Timer.block_core(2s) }
+      succeed_uncanceled_after(3s)
+    }).counts,
+  )
 
-  expect counts == Counts { started: 5, late: 39, stopped: 1 }
+  expect counts == :cut_short(Counts { started: 5, late: 39, stopped: 1 })
 }
 
 test "a request that cancels its pool ends the run" {
   sim.set_max_delay(0s)
-  limits = Limits { tolerance: 20ms, max_in_flight: 100 }
-  counts = run_counts(Pacer.new(notation.parse("steady 20 for 1m"), limits), request => {
+  load = Load { curve: "steady 20 for 1m" }
+  pacer = load.run(request => {
     if request.number == 5 {
       Timer.block_core(2s)
       tasks.cancel_siblings()
     }
+
+    :success
   })
 
-  expect counts == Counts { started: 5, late: 39, stopped: 1 }
+  expect pacer.counts == Counts { started: 5, late: 39, stopped: 1 }
 }
 
 test "a run is whole if its deadline interrupted nothing" {
-  pacer = Pacer.new(notation.parse("steady 2 for 1s"), Limits { tolerance: 2ms, max_in_flight: 2 })
-  expect tasks.within(1s, () => run_counts(pacer, _ => wait_regardless(3s)))
+  load = Load { curve: "steady 2 for 1s", tolerance: 2ms, max_in_flight: 2 }
+  expect tasks.within(1s, () => load.run(_ => succeed_uncanceled_after(3s)).counts)
     == :whole(Counts { started: 2 })
 }
 
 // Times are multiples of 5ms, so that events often fall on the same moment.
 type Ticks = Int where 0 <= it <= 60
 type Few = Int where 1 <= it <= 8
+
+// The two ways to end a run early.
 type Ending = deadline | cancel
 
 fn Ending.after<Result: Owned>(self, time: Duration, run: fn() -> Result) -> Result {
@@ -287,9 +317,23 @@ fn Ending.after<Result: Owned>(self, time: Duration, run: fn() -> Result) -> Res
   }
 }
 
+// Also gives the time at which a bystander noticed the end, which a freeze can put off.
+fn Ending.noticed_after<Result: Owned>(
+  self,
+  time: Duration,
+  run: concurrent fn() -> Result,
+) -> (Result, Duration) {
+  began = Clock.monotonic()
+  @after(time, () => tasks.all(run, () => {
+    _ = tasks.sleep(forever)
+    Clock.monotonic() - began
+  }))
+}
+
 // A request holds the core, either as it's sent or after a wait.
 data Freeze { request: Few, after: Ticks?, length: Ticks }
 
+// A plan for a run that's ended early, which a test can generate.
 data EarlyEnd {
   ending: Ending,
   ends: Ticks,
@@ -301,38 +345,30 @@ data EarlyEnd {
   freeze: Freeze?,
 }
 
-fn EarlyEnd.send(self, request: Request) {
+fn EarlyEnd.load(self, curve: Str) -> Load {
+  Load { curve, tolerance: @tolerance * 5ms, max_in_flight: @max_in_flight }
+}
+
+fn EarlyEnd.send(self, request: Request) -> Outcome {
+  expect not tasks.is_canceled()
+  Site.enter(request.number)
   if @freeze is some(freeze) and freeze.request == request.number {
     if freeze.after is some(ticks) { _ = tasks.sleep(ticks * 5ms) }
     if not tasks.is_canceled() { Timer.block_core(freeze.length * 5ms) }
   }
 
-  if @can_cut_short { _ = tasks.sleep(@response * 5ms) } else { wait_regardless(@response * 5ms) }
-}
-
-// Also gives the time at which a bystander noticed the end.
-fn EarlyEnd.run(self, curve: Curve) -> (Pacer, Duration) {
-  limits = Limits { tolerance: @tolerance * 5ms, max_in_flight: @max_in_flight }
-  began = Clock.monotonic()
-  tasks.all(
-    () => load_test(Pacer.new(curve, limits), request => {
-      expect not tasks.is_canceled()
-      Site.enter(request.number)
-      @send(request)
-      Site.leave()
-      :success
-    }),
-    () => {
-      _ = tasks.sleep(forever)
-      Clock.monotonic() - began
-    },
-  )
+  time = @response * 5ms
+  outcome = if @can_cut_short { succeed_after(time) } else { succeed_uncanceled_after(time) }
+  Site.leave()
+  outcome
 }
 
 fn check_early_end(plan: EarlyEnd) {
-  curve = notation.parse("steady {plan.hundreds_a_second * 100} for 400ms")
-  (pacer, ended) = plan.ending.after(plan.ends * 5ms, () => plan.run(curve))
-  expect pacer.counts.total() == curve.arrivals_by(ended) and pacer.counts.started == Site.served()
+  load = plan.load("steady {plan.hundreds_a_second * 100} for 400ms")
+  (pacer, ended) =
+    plan.ending.noticed_after(plan.ends * 5ms, () => load.run(request => plan.send(request)))
+  expect pacer.counts.total() == notation.parse(load.curve).arrivals_by(ended)
+  expect pacer.counts.started == Site.served()
 }
 
 test "however a run ends, it counts just the arrivals that were due by then" (plan: EarlyEnd)
@@ -358,20 +394,11 @@ test "in any order of tasks, a run that's ended as an arrival is due counts it o
   simulate(only: [], () => check_early_end(plan))
 }
 
-// The report of a run that's ended at 1s.
-fn Ending.report(self, curve: Str, send: concurrent fn(Request) -> Outcome) -> Text {
-  sim.set_max_delay(0s)
-  pacer = pacer_with_goal(curve, "90% within 500ms")
-  describe(@after(1s, () => load_test(pacer, send)))
-}
-
 test "a run that's cut short says how many of its arrivals came due" {
-  report = each(Ending.all).report("steady 10 for 2s, steady 10000 for 1h", _ => {
-    _ = tasks.sleep(20ms)
-    :success
-  })
-
-  expect report == """
+  sim.set_max_delay(0s)
+  load = Load { curve: "steady 10 for 2s, steady 10000 for 1h", goals: ["90% within 500ms"] }
+  pacer = each(Ending.all).after(1s, () => load.run(_ => succeed_after(20ms)))
+  expect describe(pacer) == """
     ended early: 10 of 36,000,020 arrivals came due
     10 started, 0 late, 0 at the limit, 0 stopped
     0 failed
@@ -383,17 +410,21 @@ test "a run that's cut short says how many of its arrivals came due" {
 }
 
 test "arrivals that were missed in a freeze came due too" {
-  report = each(Ending.all).report("steady 20 for 1m", request => {
+  sim.set_max_delay(0s)
+  load = Load { curve: "steady 20 for 1m", goals: ["90% within 500ms"] }
+  pacer = each(Ending.all).after(1s, () => load.run(request => {
     if request.number == 5 { Timer.block_core(2s) }
     :success
-  })
+  }))
 
-  expect report.lines()[0] == "ended early: 45 of 1,200 arrivals came due"
+  expect describe(pacer).lines()[0] == "ended early: 45 of 1,200 arrivals came due"
 }
 
 test "a run ended early even if only its last arrival never came due" {
-  report = each(Ending.all).report("steady 10 for 1.05s", _ => pretend_to_send())
-  expect report.lines()[0] == "ended early: 10 of 11 arrivals came due"
+  sim.set_max_delay(0s)
+  load = Load { curve: "steady 10 for 1.05s", goals: ["90% within 500ms"] }
+  pacer = each(Ending.all).after(1s, () => load.run(_ => pretend_to_send()))
+  expect describe(pacer).lines()[0] == "ended early: 10 of 11 arrivals came due"
 }
 
 // The run may end in either pause or between them, and the curve may have no arrivals.
@@ -403,9 +434,11 @@ test "a report says that it ended early exactly when some arrivals never came du
   length: Ticks,
 ) with Site = Visitors {} {
   sim.set_max_delay(0s)
-  load = "steady {plan.hundreds_a_second * 100} for {1 + length * 5}ms"
-  curve = notation.parse("pause for {pause * 5}ms, {load}, pause for 1s")
-  (pacer, ended) = plan.ending.after(plan.ends * 5ms, () => plan.run(curve))
+  steady = "steady {plan.hundreds_a_second * 100} for {1 + length * 5}ms"
+  load = plan.load("pause for {pause * 5}ms, {steady}, pause for 1s")
+  (pacer, ended) =
+    plan.ending.noticed_after(plan.ends * 5ms, () => load.run(request => plan.send(request)))
+  curve = notation.parse(load.curve)
   report = describe(pacer)
   if curve.due_time(curve.arrivals()) is some(last_due) and last_due > ended {
     warning = "ended early: {curve.arrivals_by(ended)} of {curve.arrivals()} arrivals came due"
@@ -416,8 +449,11 @@ test "a report says that it ended early exactly when some arrivals never came du
 }
 
 test "the example's sender lets its requests finish when the run ends early" {
+  sim.set_max_delay(0s)
+  load = Load { curve: "steady 100 for 1m", goals: ["90% within 500ms"] }
   began = Clock.monotonic()
-  expect each(Ending.all).report("steady 100 for 1m", _ => pretend_to_send()) == """
+  pacer = each(Ending.all).after(1s, () => load.run(_ => pretend_to_send()))
+  expect describe(pacer) == """
     ended early: 100 of 6,000 arrivals came due
     100 started, 0 late, 0 at the limit, 0 stopped
     0 failed
@@ -430,7 +466,10 @@ test "the example's sender lets its requests finish when the run ends early" {
 }
 
 test "a run that's ended in its final pause is a full pass" {
-  expect each(Ending.all).report("steady 10 for 1s, pause for 5s", _ => pretend_to_send()) == """
+  sim.set_max_delay(0s)
+  load = Load { curve: "steady 10 for 1s, pause for 5s", goals: ["90% within 500ms"] }
+  pacer = each(Ending.all).after(1s, () => load.run(_ => pretend_to_send()))
+  expect describe(pacer) == """
     10 started, 0 late, 0 at the limit, 0 stopped
     0 failed
     50%: 300ms
@@ -441,8 +480,11 @@ test "a run that's ended in its final pause is a full pass" {
 }
 
 test "a site that never answers holds up a run for 5s after its last start" {
+  sim.set_max_delay(0s)
+  load = Load { curve: "steady 100 for 1m", goals: ["90% within 500ms"] }
   began = Clock.monotonic()
-  expect each(Ending.all).report("steady 100 for 1m", _ => pretend_to_send(forever)) == """
+  pacer = each(Ending.all).after(1s, () => load.run(_ => pretend_to_send(forever)))
+  expect describe(pacer) == """
     ended early: 100 of 6,000 arrivals came due
     100 started, 0 late, 0 at the limit, 0 stopped
     100 failed
@@ -461,12 +503,14 @@ test "a freeze past both the run's end and the 5s doesn't fail responses that ca
     (Ending.cancel, "6 started, 199 late, 0 at the limit, 0 stopped"),
   )
 
-  report = ending.report("steady 20 for 1m", request => {
+  sim.set_max_delay(0s)
+  load = Load { curve: "steady 20 for 1m", goals: ["90% within 500ms"] }
+  pacer = ending.after(1s, () => load.run(request => {
     if request.number == 5 { Timer.block_core(10s) }
     pretend_to_send()
-  })
+  }))
 
-  expect report.lines()[1..3] == [counts, "0 failed"]
+  expect describe(pacer).lines()[1..3] == [counts, "0 failed"]
 }
 
 // Responses take from 0s to 6s, so some are within the sender's 5s and some aren't.
@@ -476,10 +520,11 @@ test "however a run ends, each of the example's requests gets its true outcome a
   responses: [Ticks; 3],
 ) {
   sim.set_max_delay(0s)
+  load = Load { curve: "steady 100 for 200ms", goals: ["90% within 3s"] }
   times = List.filled_by(20, i => responses[i % 3] * 100ms)
   began = Clock.monotonic()
   pacer = ending.after(ends * 5ms, () => {
-    load_test(pacer_with_goal("steady 100 for 200ms", "90% within 3s"), request => {
+    load.run(request => {
       time = times[request.number - 1]
       outcome = pretend_to_send(time)
       expect (outcome is :success) == (time < 5s)
@@ -496,8 +541,11 @@ test "however a run ends, each of the example's requests gets its true outcome a
 }
 
 test "a run that's ended before its first arrival returns at once, and breaks its goal" {
+  sim.set_max_delay(0s)
+  load = Load { curve: "pause for 5s, steady 10 for 1s", goals: ["90% within 500ms"] }
   began = Clock.monotonic()
-  expect each(Ending.all).report("pause for 5s, steady 10 for 1s", _ => pretend_to_send()) == """
+  pacer = each(Ending.all).after(1s, () => load.run(_ => pretend_to_send()))
+  expect describe(pacer) == """
     ended early: 0 of 10 arrivals came due
     0 started, 0 late, 0 at the limit, 0 stopped
     0 failed
