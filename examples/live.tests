@@ -1,3 +1,5 @@
+// The helpers come first, then the runs that reach their end, and then those that are ended early.
+
 import sim
 import ../src/pacing/pacing { Counts, MaxInFlight, Tolerance }
 
@@ -41,22 +43,7 @@ fn Visitors.leave(edit self) { @inside -= 1 }
 fn Visitors.peak(self) -> Int { @most }
 fn Visitors.served(self) -> Int { @numbers.size }
 
-test "with requests running at once, the limit holds and every arrival is counted"
-    with Site = Visitors {} {
-  load = Load { curve: "steady 20 for 1s", max_in_flight: 3 }
-  simulate(() => {
-    pacer = load.run(request => {
-      Site.enter(request.number)
-      _ = tasks.sleep((1 + request.number % 4) * 100ms)
-      Site.leave()
-      :success
-    })
-
-    expect pacer.counts.total() == 20 and pacer.counts.started == Site.served()
-  })
-
-  expect Site.peak() <= 3
-}
+// ---- Keeping to the schedule
 
 test "responses that take an hour don't hold up the next request" {
   load = Load { curve: "steady 20 for 5s", tolerance: 2ms }
@@ -66,19 +53,6 @@ test "responses that take an hour don't hold up the next request" {
 test "the pool has no limit of its own, even with thousands of requests in flight" {
   load = Load { curve: "steady 100 for 50s", tolerance: 2ms, max_in_flight: 5000 }
   expect load.run(_ => succeed_after(1h)).counts == Counts { started: 5000 }
-}
-
-test "each request is sent at its time, and its response frees its place" {
-  // Arrivals are 50ms apart, so the one place is free again for every third.
-  load = Load { curve: "steady 20 for 3s", tolerance: 2ms, max_in_flight: 1 }
-  began = Clock.monotonic()
-  pacer = load.run(request => {
-    expect request.number % 3 == 1 and request.due == request.number * 50ms - 25ms
-    expect request.due <= Clock.monotonic() - began <= request.due + 2ms
-    succeed_after(120ms)
-  })
-
-  expect pacer.counts == Counts { started: 20, at_limit: 40 }
 }
 
 test "nothing comes between a sleep and the next try" {
@@ -98,84 +72,6 @@ test "a request that holds the core makes the next ones late, and no burst follo
   })
 
   expect pacer.counts == Counts { started: 11, late: 9 }
-}
-
-test "a request that panics frees its place" {
-  sim.allow_panics(1)
-  load = Load { curve: "steady 20 for 1s", tolerance: 2ms, max_in_flight: 1 }
-  pacer = load.run(request => {
-    if request.number == 3 { panic("a bug in the tester's request") }
-    :success
-  })
-
-  expect pacer.counts == Counts { started: 20 }
-}
-
-test "the sender says whether its request succeeded, and a panic is a failure" {
-  sim.set_max_delay(0s)
-  sim.allow_panics(2)
-  load = Load { curve: "steady 10 for 1s", goals: ["70% within 250ms"] }
-  pacer = load.run(request => {
-    _ = tasks.sleep(250ms)
-    if request.number is 3 | 10 { panic("a bug in the tester's request") }
-    if request.number == 5 { :failure } else { :success }
-  })
-
-  expect pacer.counts == Counts { started: 10 } and pacer.failures() == 3
-  expect pacer.percentile(70) == :waited(250ms) and pacer.percentile(71) == :unanswered
-  expect pacer.scores()[0].verdict == :met
-}
-
-test "in any order of tasks, requests that end together are each counted once" {
-  sim.set_max_delay(0s)
-  load = Load { curve: "steady 10 for 600ms", goals: ["60% within 1s"] }
-  simulate(only: [], () => {
-    pacer = load.run(request => {
-      _ = tasks.sleep(1s - request.started)
-      if request.number % 2 == 0 { :failure } else { :success }
-    })
-
-    expect pacer.failures() == 3 and pacer.percentile(50) == :waited(950ms)
-    expect pacer.scores()[0].good == 3 and pacer.scores()[0].verdict == :broken
-  })
-}
-
-test "a caller's own sender is cut short when the run ends, and the goal is decided" {
-  sim.set_max_delay(0s)
-  load = Load { curve: "steady 10 for 1m", goals: ["71% within 1s"] }
-  pacer = each(Ending.all).after(1s, () => {
-    load.run(_ => if tasks.sleep(300ms) is :woke { :success } else { :failure })
-  })
-
-  expect describe(pacer) == """
-    ended early: 10 of 600 arrivals came due
-    10 started, 0 late, 0 at the limit, 0 stopped
-    3 failed
-    50%: 300ms
-    90%: unanswered
-    99%: unanswered
-    71% within 1s: broken
-    """
-}
-
-// A generator that's short of CPU. Each reading of the clock holds the core for a millisecond.
-type BusyCore {}
-
-BusyCore is Clock {
-  forward now, monotonic_micros
-
-  fn monotonic(self) -> MonotonicTime {
-    Timer.block_core(1ms)
-    Clock.monotonic()
-  }
-}
-
-test "responses still free their places when a try takes as long as the gap between arrivals" {
-  load = Load { curve: "steady 1000 for 1s", max_in_flight: 2 }
-  with Clock = BusyCore {} {
-    // Each of the two places is used ten times.
-    expect load.run(_ => succeed_after(100ms)).counts == Counts { started: 20, at_limit: 980 }
-  }
 }
 
 // Each sleep ends late by a part of its length. On Linux that's a thousandth, or five under `nice`.
@@ -219,89 +115,101 @@ test "a pause may be longer than `forever`" {
   }
 }
 
-test "a run ends at its caller's deadline" {
-  load = Load { curve: "steady 20 for 1m", tolerance: 2ms, max_in_flight: 1 }
-  expect tasks.within(1s, () => load.run(_ => :success).counts)
-    == :cut_short(Counts { started: 20 })
-}
+// ---- The limit on requests in flight
 
-test "a generator that's frozen past its deadline counts what came due meanwhile" {
-  // The core is held from 225ms to 2.225s, when arrival 45 is due.
-  sim.set_max_delay(0s)
-  load = Load { curve: "steady 20 for 1m" }
-  counts = tasks.within(
-    1s,
-    () => load.run(request => {
-      if request.number == 5 { Timer.block_core(2s) }
+test "with requests running at once, the limit holds and every arrival is counted"
+    with Site = Visitors {} {
+  load = Load { curve: "steady 20 for 1s", max_in_flight: 3 }
+  simulate(() => {
+    pacer = load.run(request => {
+      Site.enter(request.number)
+      _ = tasks.sleep((1 + request.number % 4) * 100ms)
+      Site.leave()
       :success
-    }).counts,
-  )
+    })
 
-  expect counts == :cut_short(Counts { started: 5, late: 39, stopped: 1 })
+    expect pacer.counts.total() == 20 and pacer.counts.started == Site.served()
+  })
+
+  expect Site.peak() <= 3
 }
 
-test "nothing starts after the deadline, though a sleep ended before it" {
-  // The freeze begins while the generator is asleep until 275ms.
-  sim.set_max_delay(0s)
-  load = Load { curve: "steady 20 for 1m" }
-  counts = tasks.within(
-    1s,
-    () => load.run(request => {
-      if request.number == 5 {
-        _ = tasks.sleep(10ms)
-        Timer.block_core(1990ms)
-      }
-
-      :success
-    }).counts,
-  )
-
-  expect counts == :cut_short(Counts { started: 5, late: 39, stopped: 1 })
-}
-
-test "waiting for requests in flight after the deadline adds no misses" {
-  sim.set_max_delay(0s)
-  load = Load { curve: "steady 20 for 1m" }
+test "each request is sent at its time, and its response frees its place" {
+  // Arrivals are 50ms apart, so the one place is free again for every third.
+  load = Load { curve: "steady 20 for 3s", tolerance: 2ms, max_in_flight: 1 }
   began = Clock.monotonic()
-  counts = tasks.within(1s, () => load.run(_ => succeed_uncanceled_after(3s)).counts)
-  expect counts == :cut_short(Counts { started: 20 })
-  expect Clock.monotonic() - began == 3.975s
-}
-
-test "waiting for requests in flight after a freeze past the deadline adds no misses" {
-  sim.set_max_delay(0s)
-  load = Load { curve: "steady 20 for 1m" }
-  counts = tasks.within(
-    1s,
-    () => load.run(request => {
-      if request.number == 5 { Timer.block_core(2s) }
-      succeed_uncanceled_after(3s)
-    }).counts,
-  )
-
-  expect counts == :cut_short(Counts { started: 5, late: 39, stopped: 1 })
-}
-
-test "a request that cancels its pool ends the run" {
-  sim.set_max_delay(0s)
-  load = Load { curve: "steady 20 for 1m" }
   pacer = load.run(request => {
-    if request.number == 5 {
-      Timer.block_core(2s)
-      tasks.cancel_siblings()
-    }
+    expect request.number % 3 == 1 and request.due == request.number * 50ms - 25ms
+    expect request.due <= Clock.monotonic() - began <= request.due + 2ms
+    succeed_after(120ms)
+  })
 
+  expect pacer.counts == Counts { started: 20, at_limit: 40 }
+}
+
+test "a request that panics frees its place" {
+  sim.allow_panics(1)
+  load = Load { curve: "steady 20 for 1s", tolerance: 2ms, max_in_flight: 1 }
+  pacer = load.run(request => {
+    if request.number == 3 { panic("a bug in the tester's request") }
     :success
   })
 
-  expect pacer.counts == Counts { started: 5, late: 39, stopped: 1 }
+  expect pacer.counts == Counts { started: 20 }
 }
 
-test "a run is whole if its deadline interrupted nothing" {
-  load = Load { curve: "steady 2 for 1s", tolerance: 2ms, max_in_flight: 2 }
-  expect tasks.within(1s, () => load.run(_ => succeed_uncanceled_after(3s)).counts)
-    == :whole(Counts { started: 2 })
+// A generator that's short of CPU. Each reading of the clock holds the core for a millisecond.
+type BusyCore {}
+
+BusyCore is Clock {
+  forward now, monotonic_micros
+
+  fn monotonic(self) -> MonotonicTime {
+    Timer.block_core(1ms)
+    Clock.monotonic()
+  }
 }
+
+test "responses still free their places when a try takes as long as the gap between arrivals" {
+  load = Load { curve: "steady 1000 for 1s", max_in_flight: 2 }
+  with Clock = BusyCore {} {
+    // Each of the two places is used ten times.
+    expect load.run(_ => succeed_after(100ms)).counts == Counts { started: 20, at_limit: 980 }
+  }
+}
+
+// ---- Outcomes
+
+test "the sender says whether its request succeeded, and a panic is a failure" {
+  sim.set_max_delay(0s)
+  sim.allow_panics(2)
+  load = Load { curve: "steady 10 for 1s", goals: ["70% within 250ms"] }
+  pacer = load.run(request => {
+    _ = tasks.sleep(250ms)
+    if request.number is 3 | 10 { panic("a bug in the tester's request") }
+    if request.number == 5 { :failure } else { :success }
+  })
+
+  expect pacer.counts == Counts { started: 10 } and pacer.failures() == 3
+  expect pacer.percentile(70) == :waited(250ms) and pacer.percentile(71) == :unanswered
+  expect pacer.scores()[0].verdict == :met
+}
+
+test "in any order of tasks, requests that end together are each counted once" {
+  sim.set_max_delay(0s)
+  load = Load { curve: "steady 10 for 600ms", goals: ["60% within 1s"] }
+  simulate(only: [], () => {
+    pacer = load.run(request => {
+      _ = tasks.sleep(1s - request.started)
+      if request.number % 2 == 0 { :failure } else { :success }
+    })
+
+    expect pacer.failures() == 3 and pacer.percentile(50) == :waited(950ms)
+    expect pacer.scores()[0].good == 3 and pacer.scores()[0].verdict == :broken
+  })
+}
+
+// ---- Ending early: what's counted
 
 // Times are multiples of 5ms, so that events often fall on the same moment.
 type Ticks = Int where 0 <= it <= 60
@@ -394,6 +302,92 @@ test "in any order of tasks, a run that's ended as an arrival is due counts it o
   simulate(only: [], () => check_early_end(plan))
 }
 
+test "a run ends at its caller's deadline" {
+  load = Load { curve: "steady 20 for 1m", tolerance: 2ms, max_in_flight: 1 }
+  expect tasks.within(1s, () => load.run(_ => :success).counts)
+    == :cut_short(Counts { started: 20 })
+}
+
+test "a generator that's frozen past its deadline counts what came due meanwhile" {
+  // The core is held from 225ms to 2.225s, when arrival 45 is due.
+  sim.set_max_delay(0s)
+  load = Load { curve: "steady 20 for 1m" }
+  counts = tasks.within(
+    1s,
+    () => load.run(request => {
+      if request.number == 5 { Timer.block_core(2s) }
+      :success
+    }).counts,
+  )
+
+  expect counts == :cut_short(Counts { started: 5, late: 39, stopped: 1 })
+}
+
+test "nothing starts after the deadline, though a sleep ended before it" {
+  // The freeze begins while the generator is asleep until 275ms.
+  sim.set_max_delay(0s)
+  load = Load { curve: "steady 20 for 1m" }
+  counts = tasks.within(
+    1s,
+    () => load.run(request => {
+      if request.number == 5 {
+        _ = tasks.sleep(10ms)
+        Timer.block_core(1990ms)
+      }
+
+      :success
+    }).counts,
+  )
+
+  expect counts == :cut_short(Counts { started: 5, late: 39, stopped: 1 })
+}
+
+test "waiting for requests in flight after the deadline adds no misses" {
+  sim.set_max_delay(0s)
+  load = Load { curve: "steady 20 for 1m" }
+  began = Clock.monotonic()
+  counts = tasks.within(1s, () => load.run(_ => succeed_uncanceled_after(3s)).counts)
+  expect counts == :cut_short(Counts { started: 20 })
+  expect Clock.monotonic() - began == 3.975s
+}
+
+test "waiting for requests in flight after a freeze past the deadline adds no misses" {
+  sim.set_max_delay(0s)
+  load = Load { curve: "steady 20 for 1m" }
+  counts = tasks.within(
+    1s,
+    () => load.run(request => {
+      if request.number == 5 { Timer.block_core(2s) }
+      succeed_uncanceled_after(3s)
+    }).counts,
+  )
+
+  expect counts == :cut_short(Counts { started: 5, late: 39, stopped: 1 })
+}
+
+test "a request that cancels its pool ends the run" {
+  sim.set_max_delay(0s)
+  load = Load { curve: "steady 20 for 1m" }
+  pacer = load.run(request => {
+    if request.number == 5 {
+      Timer.block_core(2s)
+      tasks.cancel_siblings()
+    }
+
+    :success
+  })
+
+  expect pacer.counts == Counts { started: 5, late: 39, stopped: 1 }
+}
+
+test "a run is whole if its deadline interrupted nothing" {
+  load = Load { curve: "steady 2 for 1s", tolerance: 2ms, max_in_flight: 2 }
+  expect tasks.within(1s, () => load.run(_ => succeed_uncanceled_after(3s)).counts)
+    == :whole(Counts { started: 2 })
+}
+
+// ---- Ending early: what the report says
+
 test "a run that's cut short says how many of its arrivals came due" {
   sim.set_max_delay(0s)
   load = Load { curve: "steady 10 for 2s, steady 10000 for 1h", goals: ["90% within 500ms"] }
@@ -427,6 +421,34 @@ test "a run ended early even if only its last arrival never came due" {
   expect describe(pacer).lines()[0] == "ended early: 10 of 11 arrivals came due"
 }
 
+test "a run that's ended before its first arrival returns at once, and breaks its goal" {
+  sim.set_max_delay(0s)
+  load = Load { curve: "pause for 5s, steady 10 for 1s", goals: ["90% within 500ms"] }
+  began = Clock.monotonic()
+  pacer = each(Ending.all).after(1s, () => load.run(_ => pretend_to_send()))
+  expect describe(pacer) == """
+    ended early: 0 of 10 arrivals came due
+    0 started, 0 late, 0 at the limit, 0 stopped
+    0 failed
+    90% within 500ms: broken
+    """
+  expect Clock.monotonic() - began == 1s
+}
+
+test "a run that's ended in its final pause is a full pass" {
+  sim.set_max_delay(0s)
+  load = Load { curve: "steady 10 for 1s, pause for 5s", goals: ["90% within 500ms"] }
+  pacer = each(Ending.all).after(1s, () => load.run(_ => pretend_to_send()))
+  expect describe(pacer) == """
+    10 started, 0 late, 0 at the limit, 0 stopped
+    0 failed
+    50%: 300ms
+    90%: 300ms
+    99%: 300ms
+    90% within 500ms: met
+    """
+}
+
 // The run may end in either pause or between them, and the curve may have no arrivals.
 test "a report says that it ended early exactly when some arrivals never came due" (
   plan: EarlyEnd,
@@ -448,6 +470,26 @@ test "a report says that it ended early exactly when some arrivals never came du
   }
 }
 
+// ---- Ending early: the requests in flight
+
+test "a caller's own sender is cut short when the run ends, and the goal is decided" {
+  sim.set_max_delay(0s)
+  load = Load { curve: "steady 10 for 1m", goals: ["71% within 1s"] }
+  pacer = each(Ending.all).after(1s, () => {
+    load.run(_ => if tasks.sleep(300ms) is :woke { :success } else { :failure })
+  })
+
+  expect describe(pacer) == """
+    ended early: 10 of 600 arrivals came due
+    10 started, 0 late, 0 at the limit, 0 stopped
+    3 failed
+    50%: 300ms
+    90%: unanswered
+    99%: unanswered
+    71% within 1s: broken
+    """
+}
+
 test "the example's sender lets its requests finish when the run ends early" {
   sim.set_max_delay(0s)
   load = Load { curve: "steady 100 for 1m", goals: ["90% within 500ms"] }
@@ -463,20 +505,6 @@ test "the example's sender lets its requests finish when the run ends early" {
     90% within 500ms: met
     """
   expect Clock.monotonic() - began == 1.295s
-}
-
-test "a run that's ended in its final pause is a full pass" {
-  sim.set_max_delay(0s)
-  load = Load { curve: "steady 10 for 1s, pause for 5s", goals: ["90% within 500ms"] }
-  pacer = each(Ending.all).after(1s, () => load.run(_ => pretend_to_send()))
-  expect describe(pacer) == """
-    10 started, 0 late, 0 at the limit, 0 stopped
-    0 failed
-    50%: 300ms
-    90%: 300ms
-    99%: 300ms
-    90% within 500ms: met
-    """
 }
 
 test "a site that never answers holds up a run for 5s after its last start" {
@@ -538,18 +566,4 @@ test "however a run ends, each of the example's requests gets its true outcome a
   sent = due[..pacer.counts.started]
   expect pacer.failures() == sent.count(time => time >= 5s)
   expect pacer.scores()[0].good == sent.count(time => time <= 3s)
-}
-
-test "a run that's ended before its first arrival returns at once, and breaks its goal" {
-  sim.set_max_delay(0s)
-  load = Load { curve: "pause for 5s, steady 10 for 1s", goals: ["90% within 500ms"] }
-  began = Clock.monotonic()
-  pacer = each(Ending.all).after(1s, () => load.run(_ => pretend_to_send()))
-  expect describe(pacer) == """
-    ended early: 0 of 10 arrivals came due
-    0 started, 0 late, 0 at the limit, 0 stopped
-    0 failed
-    90% within 500ms: broken
-    """
-  expect Clock.monotonic() - began == 1s
 }
