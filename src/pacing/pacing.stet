@@ -19,7 +19,7 @@ pub data Limits { tolerance: Tolerance, max_in_flight: MaxInFlight }
 
 pub data Request { number: Int, due: Duration, started: Duration }
 
-pub type Outcome = success | failure
+pub type Outcome = tally.Outcome  // `:success` or `:failure`
 
 pub type Reason = late | at_limit | stopped
 
@@ -414,9 +414,8 @@ pub fn Pacer.finish(
   request = @in_flight.get(number) else fail :not_in_flight
   if time < request.started { fail :clock_went_back }
   waited = time - request.due
-  answered_after: Duration? = if outcome is :success { waited } else { none }
-  @whole_run.add(answered_after)
-  @by_stretch[@curve.stretch_at(request.due)].add(answered_after)
+  @whole_run.add(outcome, waited)
+  @by_stretch[@curve.stretch_at(request.due)].add(outcome, waited)
   if outcome is :success { count_success(edit @by_goal, waited) }
   @in_flight.swap_remove(number)
 

@@ -7,6 +7,9 @@ import ./ranking { Percentile }
 
 const longest = Int.max_value() * 1us  // This is clamped to the largest Duration.
 
+// Callers know this as `pacing.Outcome`.
+pub type Outcome = success | failure
+
 // `by_wait` counts the successes by their rounded waits. There are at most 900 of those for each
 // power of ten, so memory levels off however many requests finish.
 internal type Tally { pub readonly failures: Int = 0, by_wait: Map<Duration, Int> = Map() }
@@ -27,20 +30,18 @@ internal fn Tally.new() -> Tally {
   Tally {}
 }
 
-// `wait` is none for a request that failed.
-internal fn Tally.add(edit self, wait: Duration?) {
-  proved require @finishes() < max_arrivals and (wait else 0s) >= 0s
+internal fn Tally.add(edit self, outcome: Outcome, wait: Duration) {
+  proved require @finishes() < max_arrivals and wait >= 0s
   claim @finishes() == (old self).finishes() + 1
-  claim @failures == old @failures + if wait is none { 1 } else { 0 }
+  claim @failures == old @failures + Int(outcome is :failure)
   claim every limit: Duration {
     @within(limit)
-      == (old self).within(limit)
-        + if wait is some(exact) and ranking.round_up(exact) <= limit { 1 } else { 0 }
+      == (old self).within(limit) + Int(outcome is :success and ranking.round_up(wait) <= limit)
   }
 
-  match wait {
-    some(exact) => @by_wait.get_or_insert(ranking.round_up(exact), 0) += 1
-    none => @failures += 1
+  match outcome {
+    :success => @by_wait.get_or_insert(ranking.round_up(wait), 0) += 1
+    :failure => @failures += 1
   }
 }
 
