@@ -4,12 +4,28 @@ pub module
 
 must not panic
 
+import ./curve { max_arrivals }
 import ./ranking { Share, whole_share }
 
 pub type LongestWait = Duration where it >= 0s, "can't be negative"
 
 // An arrival is good for a goal if it succeeded, and its exact wait was at most `time`.
 pub data Goal { share: Share, time: LongestWait }
+
+// How many arrivals are known to be good for a goal so far.
+internal data Progress { goal: Goal, good: Int = 0 }
+
+internal fn count_success(edit by_goal: [Progress], wait: Duration) {
+  proved require every progress in by_goal { progress.good < max_arrivals }
+  claim every i, before in old by_goal {
+    by_goal[i].goal == before.goal
+      and by_goal[i].good == before.good + Int(wait <= before.goal.time)
+  }
+
+  for edit progress in by_goal {
+    if wait <= progress.goal.time { progress.good += 1 }
+  }
+}
 
 // From the worst to the best.
 pub type Verdict = broken | undecided | met

@@ -7,9 +7,10 @@ pub module
 must not panic
 
 import ./curve as curves { Curve }
-import ./goal { Goal, Score, Verdict }
+import ./goal { Goal, Progress, Score, Verdict }
 import ./ranking { Percentile, Share, whole_share }
-import ./tally { Tally }
+import ./results { Results }
+import ./tally
 
 pub type Tolerance = Duration where it >= 0s, "can't be negative"
 pub type MaxInFlight = Int where it >= 1, "has to be at least 1"
@@ -94,8 +95,6 @@ pub Misuse is Shown {
   fn text(self) -> Text { @message }
 }
 
-internal data Progress { goal: Goal, good: Int = 0 }
-
 // Arrivals are counted in order, so those that are counted are the ones from 1 to `counts.total()`.
 pub type Pacer {
   pub readonly curve: Curve,
@@ -105,9 +104,7 @@ pub type Pacer {
   pub readonly next_due: Duration?,  // when the next arrival is due, if any is left to count
   pub readonly latest: Duration,  // the last time that was given to `try_start` or `stop`
   pub readonly is_stopped: Bool = false,
-  whole_run: Tally,
-  by_stretch: List<Tally>,
-  internal readonly by_goal: List<Progress>,
+  internal readonly results: Results,
 }
   claim @counts.total() <= @curve.arrivals_by(@latest) and @latest >= 0s
   claim @next_due == if @is_stopped { none } else { @curve.due_time(@counts.total() + 1) }
@@ -117,10 +114,8 @@ pub type Pacer {
   }
 
   claim every _, request in @in_flight { request.due <= @curve.length() }
-  claim @by_stretch.size == @curve.stretches.size
-  claim @whole_run.finishes() == @counts.started - @in_flight.size
-  claim every each in @by_stretch { each.finishes() <= @counts.started - @in_flight.size }
-  claim every progress in @by_goal { 0 <= progress.good <= @counts.started - @in_flight.size }
+  claim @results.by_stretch.size == @curve.stretches.size
+  claim @results.finishes() == @counts.started - @in_flight.size
 
   // Nothing that happens in a run changes its schedule or its limits.
   claim every method { identical(@curve, old @curve) and @limits == old @limits }
@@ -132,10 +127,10 @@ pub type Pacer {
 
   // So is a verdict.
   claim every method {
-    @by_goal.size == old @by_goal.size and every i, before in old @by_goal {
-      @by_goal[i].goal == before.goal
+    @results.by_goal.size == old @results.by_goal.size and every i, before in old @results.by_goal {
+      @results.by_goal[i].goal == before.goal
         and ((old self).verdict_on(before) is :undecided
-          or @verdict_on(@by_goal[i]) == (old self).verdict_on(before))
+          or @verdict_on(@results.by_goal[i]) == (old self).verdict_on(before))
     }
   }
 
@@ -153,42 +148,26 @@ internal spec fn Pacer.verdict_on(self, progress: Progress) -> Verdict {
 
 // The successes in a part of the curve whose rounded waits are at most `limit`.
 internal spec fn Pacer.answered_within(self, limit: Duration, stretch: Int?) -> Int {
-  if @curve.has_part(stretch) { @tally_of(stretch).within(limit) } else { 0 }
+  if @curve.has_part(stretch) { @results.tally_of(stretch).within(limit) } else { 0 }
 }
 
 internal spec fn Pacer.failed_in(self, stretch: Int?) -> Int {
-  if @curve.has_part(stretch) { @tally_of(stretch).failures } else { 0 }
-}
-
-spec fn Pacer.has_results_of(self, other: Pacer) -> Bool {
-  identical(@whole_run, other.whole_run)
-    and identical(@by_stretch, other.by_stretch)
-    and @by_goal == other.by_goal
+  if @curve.has_part(stretch) { @results.tally_of(stretch).failures } else { 0 }
 }
 
 pub fn Pacer.new(take curve: Curve, limits: Limits, goals: [Goal] = []) -> Pacer {
   claim identical(result.curve, old curve) and result.limits == limits
   claim result.counts == Counts {} and result.in_flight.is_empty() and result.latest == 0s
   claim not result.is_stopped
-  claim result.by_goal.size == goals.size
-    and every i, each in goals { result.by_goal[i] == Progress { goal: each } }
+  claim result.results.by_goal.size == goals.size
+    and every i, each in goals { result.results.by_goal[i] == Progress { goal: each } }
   claim every stretch: Int?, limit: Duration {
     result.failed_in(stretch) == 0 and result.answered_within(limit, stretch) == 0
   }
 
   next_due = curve.due_time(1)
-  by_stretch = List.filled(curve.stretches.size, Tally.new())
-  Pacer {
-    curve,
-    limits,
-    counts: Counts {},
-    in_flight: Map(),
-    next_due,
-    latest: 0s,
-    whole_run: Tally.new(),
-    by_stretch,
-    by_goal: goals.map(each => Progress { goal: each }),
-  }
+  results = Results.new(curve.stretches.size, goals)
+  Pacer { curve, limits, counts: Counts {}, in_flight: Map(), next_due, latest: 0s, results }
 }
 
 spec fn Pacer.is_on_time(self, number: Int, now: Duration) -> Bool {
@@ -211,7 +190,7 @@ pub fn Pacer.try_start(edit self, now: Duration) -> Decision fails Misuse {
   claim if now < old @latest { fails :clock_went_back } else { succeeds }
   claim if fails { identical(self, old self) } else { @latest == now }
   claim if succeeds { result.accounts_for(old @counts, @counts) }
-  claim @has_results_of(old self)
+  claim identical(@results, old @results)
   claim @is_stopped == old @is_stopped
   claim if succeeds and @is_stopped { result == Decision { action: :done } }
 
@@ -283,7 +262,7 @@ pub fn Pacer.stop(edit self, now: Duration) -> Leftovers fails Misuse {
   claim if now < old @latest { fails :clock_went_back } else { succeeds }
   claim if fails { identical(self, old self) } else { @latest == now and @is_stopped }
   claim if succeeds { result.accounts_for(old @counts, @counts) }
-  claim @has_results_of(old self)
+  claim identical(@results, old @results)
   claim identical(@in_flight, old @in_flight)
 
   // The first stop leaves nothing that's due uncounted, and a later one misses nothing.
@@ -367,14 +346,7 @@ pub fn Pacer.finish(
   claim if fails and found is none { fails :not_in_flight }
   claim if fails and found is not none { fails :clock_went_back }
   claim if fails { identical(self, old self) }
-  claim identical(self, Pacer {
-    ..old self,
-    in_flight: @in_flight,
-    whole_run: @whole_run,
-    by_stretch: @by_stretch,
-    by_goal: @by_goal,
-  })
-
+  claim identical(self, Pacer { ..old self, in_flight: @in_flight, results: @results })
   claim every other: Int {
     other == number or @in_flight.get(other) == (old @in_flight).get(other)
   }
@@ -406,34 +378,21 @@ pub fn Pacer.finish(
   }
 
   claim if succeeds {
-    every i, before in old @by_goal {
-      @by_goal[i].good == before.good + Int(outcome is :success and result <= before.goal.time)
+    every i, before in old @results.by_goal {
+      @results.by_goal[i].good
+        == before.good + Int(outcome is :success and result <= before.goal.time)
     }
   }
 
   request = @in_flight.get(number) else fail :not_in_flight
   if time < request.started { fail :clock_went_back }
   waited = time - request.due
-  @whole_run.add(outcome, waited)
-  @by_stretch[@curve.stretch_at(request.due)].add(outcome, waited)
-  if outcome is :success { count_success(edit @by_goal, waited) }
+  @results.add(@curve.stretch_at(request.due), outcome, waited)
   @in_flight.swap_remove(number)
 
   // No more arrivals are counted than a goal covers, so a met goal can't become broken.
   proof curves.due_times_match_arrivals(@curve, 1, @latest)
   waited
-}
-
-fn count_success(edit by_goal: [Progress], wait: Duration) {
-  proved require every progress in by_goal { progress.good < curves.max_arrivals }
-  claim every i, before in old by_goal {
-    by_goal[i].goal == before.goal
-      and by_goal[i].good == before.good + Int(wait <= before.goal.time)
-  }
-
-  for edit progress in by_goal {
-    if wait <= progress.goal.time { progress.good += 1 }
-  }
 }
 
 // How many requests have failed in the whole run, or among those that were due in one stretch.
@@ -442,7 +401,7 @@ pub fn Pacer.failures(self, stretch: Int? = none) -> Int {
   require @curve.has_part(stretch)
   claim result == @failed_in(stretch)
 
-  @tally_of(stretch).failures
+  @results.tally_of(stretch).failures
 }
 
 // Ranks the arrivals that are counted so far by their waits, with the unanswered last, and gives
@@ -465,20 +424,14 @@ pub fn Pacer.percentile(self, share: Share, stretch: Int? = none) -> Percentile?
   // here.
   counted = @curve.arrivals_among(@counts.total(), stretch)
   if counted == 0 { return none }
-  @tally_of(stretch).at_rank(ranking.rank_of(share, counted))
-}
-
-fn Pacer.tally_of(self, stretch: Int?) -> read Tally {
-  require @curve.has_part(stretch)
-
-  if stretch is some(index) { @by_stretch[index] } else { @whole_run }
+  @results.tally_of(stretch).at_rank(ranking.rank_of(share, counted))
 }
 
 // How each goal stands, in the order that they were given. A goal covers all of the curve's
 // arrivals, or after a stop, those that were due by then.
 pub fn Pacer.scores(self) -> List<Score> {
-  claim result.size == @by_goal.size
-  claim every i, progress in @by_goal {
+  claim result.size == @results.by_goal.size
+  claim every i, progress in @results.by_goal {
     result[i].goal == progress.goal
       and result[i].good == progress.good
       and result[i].covered == @covered()
@@ -495,7 +448,7 @@ pub fn Pacer.scores(self) -> List<Score> {
 
   // A request in flight might be good however old it is, since its finish can be reported late.
   pending = @in_flight.size + (covered - @counts.total())
-  @by_goal.map(progress => {
+  @results.by_goal.map(progress => {
     verdict = goal.judge(progress.goal.share, progress.good, pending, covered)
     Score { goal: progress.goal, verdict, good: progress.good, covered }
   })

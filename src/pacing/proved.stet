@@ -60,7 +60,7 @@ spec fn Told.matches(self, pacer: Pacer) -> Bool {
     and (every stretch: Int?, limit: Duration {
       pacer.answered_within(limit, stretch) == @rounded_within(pacer.curve, stretch, limit)
     })
-    and every progress in pacer.by_goal { progress.good == @good(progress.goal.time) }
+    and every progress in pacer.results.by_goal { progress.good == @good(progress.goal.time) }
 }
 
 // Makes the calls on a new pacer, and carries on after any that's refused.
@@ -101,8 +101,8 @@ pub fn make_calls(
   // Failures, percentiles and goals go by each request's one finish, and its wait from when it was
   // due.
   claim identical(result.0.curve, curve) and told_so_far.matches(result.0)
-  claim result.0.by_goal.size == goals.size
-    and every i, each in goals { result.0.by_goal[i].goal == each }
+  claim result.0.results.by_goal.size == goals.size
+    and every i, each in goals { result.0.results.by_goal[i].goal == each }
   claim every each in told_so_far.finishes {
     curve.due_time(each.number) == each.due and each.wait >= 0s
   }
