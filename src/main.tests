@@ -1,5 +1,7 @@
 // These tests run the real main on a simulated machine.
+import time
 import server/scenarios { CommandResult, run_command, start_command }
+import ./scenario { default_slow_response }
 
 fn with_tool(scene: fn()) { scenarios.run(main, autostart: false, scene) }
 
@@ -241,6 +243,13 @@ test "options that are left out have the defaults that the help gives" with scen
   })
 }
 
+test "the help gives the slow response that's really the default" with scenarios {
+  with_tool(() => {
+    expect run_command("--help").stdout
+      .contains("those take ({default_slow_response} by default)\n")
+  })
+}
+
 test "a summary that can't be written ends the command with 3" with scenarios {
   goal = each("", "--goal '100% within 1s'", "--goal '100% within 0s'")
   with_tool(() => {
@@ -272,6 +281,15 @@ test "a bad curve or option is refused" with scenarios {
     ] {
       expect run_command("'pause for 1s' {option}").exit_code == 2
     }
+  })
+}
+
+test "a bad curve is reported before a bad goal, and that before bad trouble" with scenarios {
+  mistakes = "--stall 1h..2h --goal soon"
+  with_tool(() => {
+    expect run_command("'' {mistakes}") == refusal("the curve has no stretches")
+    expect run_command("'pause for 1s' {mistakes}")
+      == refusal("goal 1: write `SHARE% within TIME`, as in `99.9% within 500ms`")
   })
 }
 
