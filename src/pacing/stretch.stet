@@ -12,18 +12,24 @@ pub const max_length = 876_000h  // This is 100 years.
 
 pub type Millionths = Decimal(6)
 
-// What a rate is counted per.
+// What a rate is counted per. `in_an_hour` follows from `seconds`, and is a column only because
+// callers read it as one.
 pub table Unit | seconds: Int | in_an_hour: Int {
-  second       | 1            | 3600
-  minute       | 60           | 60
-  hour         | 3600         | 1
+  second       | 1            | times_in_an_hour(:second)
+  minute       | 60           | times_in_an_hour(:minute)
+  hour         | 3600         | times_in_an_hour(:hour)
 }
 
-// Requests per second.
-pub type Rate = Millionths where 0 <= it <= 1_000_000_000
+fn times_in_an_hour(unit: Unit) -> Int { Unit.hour.seconds / unit.seconds }
 
-// Requests per some unit. The top of this range is only allowed per hour.
-pub type UnitRate = Millionths where 0 <= it <= 3_600_000_000_000
+// Requests per some unit. It's what a stretch holds, so choose it if the unit can vary. The top of
+// its range is only allowed per hour, so check a rate with `Unit.allows` before you use it.
+pub type UnitRate = Millionths where 0 <= it <= Millionths(max_rate * Unit.hour.seconds)
+
+// Requests per second. It's for a caller whose rates are all per second, since `steady` and `ramp`
+// accept any of these with no further check. The library itself doesn't need it.
+pub type Rate = Millionths where 0 <= it <= Millionths(max_rate)
+
 pub type Length = Duration where 0s < it <= max_length
 
 // Whether a rate in this unit is at most `max_rate` a second.
@@ -51,7 +57,7 @@ pub fn pause(length: Length) -> Stretch { Stretch { first: 0, last: 0, length } 
 // An area is a rate in millionths of a request an hour times a time in microseconds, doubled so
 // that a ramp's is whole.
 internal const area_per_request = 2 * 1_000_000 * 3_600_000_000
-internal const max_area_per_micro = 2 * max_rate * 3600 * 1_000_000
+internal const max_area_per_micro = 2 * max_rate * Unit.hour.seconds * 1_000_000
 
 // One of the stretch's rates, in millionths of a request an hour.
 pub spec fn Stretch.hourly(self, rate: UnitRate) -> Int {

@@ -39,3 +39,9 @@ test "the longest ramp to the highest rate doesn't overflow" {
       .area_until(max_length.micros())
     == requests(max_length.seconds() * max_rate / 2)
 }
+
+test "each type of rate ends at a billion a second" {
+  expect Rate.of(1_000_000_000) is not none and Rate.of(1_000_000_000.000001) is none
+  expect UnitRate.of(3_600_000_000_000) is not none
+  expect UnitRate.of(3_600_000_000_000.000001) is none
+}
