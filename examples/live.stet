@@ -1,4 +1,5 @@
-// A load test on the real clock, with a task for each request. Put your own request in `send`.
+// A load test on the real clock, with a task for each request.
+// Put your own request in `pretend_to_send`, and your curve, limits and goal in `main`.
 import tasks
 import ../src/pacing/notation
 import ../src/pacing/pacing { Limits, Outcome, Pacer, Request }
@@ -95,8 +96,8 @@ pub fn load_test(take pacer: Pacer, send: concurrent fn(Request) -> Outcome) -> 
 
 const request_timeout = 5s
 
-// Keep your own request inside `uncanceled`, or ending the run early would cut it short, and blame
-// the site. The timeout keeps a site that hangs from holding up the run.
+// Put your own request in place of the sleep. Keep it inside `uncanceled`, or ending the run early
+// would cut it short, and blame the site. The timeout keeps a hung site from holding up the run.
 fn pretend_to_send(response_time: Duration = 300ms) -> Outcome {
   tasks.uncanceled(request_timeout, () => {
     if tasks.sleep(response_time) is :woke { :success } else { :failure }

@@ -80,7 +80,7 @@ fn Options.scenario(self, curve_length: Duration) -> Scenario {
   if @slow_response is not none and @slowdowns.is_empty() { fail Refusal.unused_slow_response }
 
   slow_response = @slow_response else default_slow_response
-  if not @slowdowns.is_empty() and slow_response.is_quicker_than(@response) {
+  if not @slowdowns.is_empty() and slow_response.is_quicker_at_either_end(@response) {
     fail Refusal.quicker_slowdown(slow_response, @response)
   }
 

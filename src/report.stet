@@ -3,7 +3,7 @@
 import time
 import unicode
 import ./breakdown { Breakdown }
-import ./pacing/curve { Curve }
+import ./pacing/curve { Curve, Part }
 import ./pacing/goal { Score }
 import ./pacing/notation
 import ./pacing/pacing { Counts, Pacer }
@@ -71,10 +71,10 @@ fn percentiles_table(pacer: Pacer) -> Text {
   unicode.format_table(rows, [:left, :right, :right, :right, :right])
 }
 
-fn percentiles_row(label: Str, pacer: Pacer, stretch: Int?) -> List<Text> {
-  var cells: List<Text> = [label, pacer.failures(stretch).with_commas()]
+fn percentiles_row(label: Str, pacer: Pacer, part: Part) -> List<Text> {
+  var cells: List<Text> = [label, pacer.failures(part).with_commas()]
   for share in [Share(50), Share(90), Share(99)] {
-    cells.push(if pacer.percentile(share, stretch) is some(found) { "{found}" } else { "-" })
+    cells.push(if pacer.percentile(share, part) is some(found) { "{found}" } else { "-" })
   }
 
   cells

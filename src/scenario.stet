@@ -28,7 +28,11 @@ pub Span is FromText {
   }
 }
 
-pub fn Span.is_quicker_than(self, other: Span) -> Bool { @low < other.low or @high < other.high }
+// One quicker end is enough to shorten some response. So this doesn't put spans in order: if one
+// lies strictly inside the other, it's true both ways.
+pub fn Span.is_quicker_at_either_end(self, other: Span) -> Bool {
+  @low < other.low or @high < other.high
+}
 
 // A part of the run, which includes its `low` and not its `high`.
 pub type Period = Span where it.low < it.high, "has to be a range of times, such as 10s..15s"

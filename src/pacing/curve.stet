@@ -59,12 +59,15 @@ pub fn Curve.length(self) -> Duration {
 }
 
 // A part of a curve is the stretch at a position in `stretches`, or with none, all of the curve.
-pub fn Curve.has_part(self, position: Int?) -> Bool {
+// Public functions label one as `position` or `stretch`, and callers may write those labels.
+pub type Part = Int?
+
+pub fn Curve.has_part(self, position: Part) -> Bool {
   if position is some(index) { 0 <= index < @stretches.size } else { true }
 }
 
 // Where two stretches meet, a due time is in the earlier one.
-pub spec fn Curve.is_in_part(self, due: Duration, position: Int?) -> Bool {
+pub spec fn Curve.is_in_part(self, due: Duration, position: Part) -> Bool {
   index = position else return true
   0 <= index < @stretches.size
     and micros_of(@stretches[..index]) < due.micros() <= micros_of(@stretches[..index + 1])
@@ -115,18 +118,18 @@ pub fn Curve.arrivals(self) -> Int {
 }
 
 // How many of the first `count` arrivals are due in a part of the curve.
-internal fn Curve.arrivals_among(self, count: Int, position: Int?) -> Int {
-  require count >= 0, @has_part(position)
+internal fn Curve.arrivals_among(self, count: Int, part: Part) -> Int {
+  require count >= 0, @has_part(part)
   claim result >= 0
   claim result
-    == if position is some(index) {
+    == if part is some(index) {
       min(count, @arrivals_by(micros_of(@stretches[..index + 1]) * 1us))
         - min(count, @arrivals_by(micros_of(@stretches[..index]) * 1us))
     } else {
       count
     }
 
-  index = position else return count
+  index = part else return count
   proof arrivals_never_fall(self, @marks[index].micros * 1us, @marks[index + 1].micros * 1us)
   earlier = @arrivals_by(@marks[index].micros * 1us)
   last = @arrivals_by(@marks[index + 1].micros * 1us)

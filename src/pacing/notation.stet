@@ -59,15 +59,16 @@ pub fn parse(text: Str) -> Curve fails Problem {
 fn parse_stretch(text: Str) -> Stretch {
   words = text.words().list()
   match words {
-    ["steady", rate, "for", length] => parse_ramp(rate, rate, length)
-    ["ramp", first, "to", last, "for", length] => parse_ramp(first, last, length)
+    ["steady", rate, "for", length] => parse_steady_or_ramp(rate, rate, length)
+    ["ramp", first, "to", last, "for", length] => parse_steady_or_ramp(first, last, length)
     ["pause", "for", length] => stretch.pause(parse_length(length))
     _ if words.any(word => word.starts_with("/") or word.ends_with("/")) => fail Mistake.bad_unit
     else => fail Mistake.unknown_form
   }
 }
 
-fn parse_ramp(from: Str, to: Str, length: Str) -> Stretch {
+// A steady stretch has the same rate at both ends.
+fn parse_steady_or_ramp(from: Str, to: Str, length: Str) -> Stretch {
   (first, first_unit) = parse_rate(from)
   (last, last_unit) = parse_rate(to)
 

@@ -6,7 +6,7 @@ pub module
 
 must not panic
 
-import ./curve as curves { Curve }
+import ./curve as curves { Curve, Part }
 import ./goal { Goal, Progress, Score, Verdict }
 import ./ranking { Percentile, Share, whole_share }
 import ./results { Results }
@@ -147,12 +147,12 @@ internal spec fn Pacer.verdict_on(self, progress: Progress) -> Verdict {
 }
 
 // The successes in a part of the curve whose rounded waits are at most `limit`.
-internal spec fn Pacer.answered_within(self, limit: Duration, stretch: Int?) -> Int {
-  if @curve.has_part(stretch) { @results.tally_of(stretch).within(limit) } else { 0 }
+internal spec fn Pacer.answered_within(self, limit: Duration, part: Part) -> Int {
+  if @curve.has_part(part) { @results.tally_of(part).within(limit) } else { 0 }
 }
 
-internal spec fn Pacer.failed_in(self, stretch: Int?) -> Int {
-  if @curve.has_part(stretch) { @results.tally_of(stretch).failures } else { 0 }
+internal spec fn Pacer.failed_in(self, part: Part) -> Int {
+  if @curve.has_part(part) { @results.tally_of(part).failures } else { 0 }
 }
 
 pub fn Pacer.new(take curve: Curve, limits: Limits, goals: [Goal] = []) -> Pacer {
@@ -161,8 +161,8 @@ pub fn Pacer.new(take curve: Curve, limits: Limits, goals: [Goal] = []) -> Pacer
   claim not result.is_stopped
   claim result.results.by_goal.size == goals.size
     and every i, each in goals { result.results.by_goal[i] == Progress { goal: each } }
-  claim every stretch: Int?, limit: Duration {
-    result.failed_in(stretch) == 0 and result.answered_within(limit, stretch) == 0
+  claim every part: Part, limit: Duration {
+    result.failed_in(part) == 0 and result.answered_within(limit, part) == 0
   }
 
   next_due = curve.due_time(1)
@@ -359,19 +359,19 @@ pub fn Pacer.finish(
 
   // It's recorded once for the run and once for its own stretch, and then judged by each goal.
   claim if succeeds and found is some(request) {
-    every stretch: Int? {
-      @failed_in(stretch)
-        == (old self).failed_in(stretch)
-          + Int(outcome is :failure and @curve.is_in_part(request.due, stretch))
+    every part: Part {
+      @failed_in(part)
+        == (old self).failed_in(part)
+          + Int(outcome is :failure and @curve.is_in_part(request.due, part))
     }
   }
 
   claim if succeeds and found is some(request) {
-    every stretch: Int?, limit: Duration {
-      @answered_within(limit, stretch)
-        == (old self).answered_within(limit, stretch) + Int(
+    every part: Part, limit: Duration {
+      @answered_within(limit, part)
+        == (old self).answered_within(limit, part) + Int(
           outcome is :success
-            and @curve.is_in_part(request.due, stretch)
+            and @curve.is_in_part(request.due, part)
             and ranking.round_up(result) <= limit
         )
     }
@@ -395,9 +395,9 @@ pub fn Pacer.finish(
   waited
 }
 
-// How many requests have failed in the whole run, or among those that were due in one stretch.
-// `stretch` is a position in `curve.stretches`.
-pub fn Pacer.failures(self, stretch: Int? = none) -> Int {
+// How many requests have failed, of those that were due in a part of the curve. That's all of it,
+// unless `stretch` gives a position in `curve.stretches`.
+pub fn Pacer.failures(self, stretch: Part = none) -> Int {
   require @curve.has_part(stretch)
   claim result == @failed_in(stretch)
 
@@ -405,9 +405,9 @@ pub fn Pacer.failures(self, stretch: Int? = none) -> Int {
 }
 
 // Ranks the arrivals that are counted so far by their waits, with the unanswered last, and gives
-// the one at `share` of them. Its wait is rounded up to three significant digits. It's none if the
-// run, or the stretch if one is given, has no arrivals counted.
-pub fn Pacer.percentile(self, share: Share, stretch: Int? = none) -> Percentile? {
+// the one at `share` of them. Its wait is rounded up to three significant digits. As in `failures`,
+// `stretch` chooses a part of the curve. It's none if that part has no arrivals counted.
+pub fn Pacer.percentile(self, share: Share, stretch: Part = none) -> Percentile? {
   require @curve.has_part(stretch)
 
   spec ranked = @curve.arrivals_among(@counts.total(), stretch)

@@ -4,7 +4,7 @@
 
 part proved_lemmas
 
-import ./curve as curves { Curve }
+import ./curve as curves { Curve, Part }
 import ./goal { Goal }
 import ./pacing { Limits, Miss, Outcome, Pacer, Request }
 import ./ranking { Share, whole_share }
@@ -36,8 +36,8 @@ spec fn Told.starts_between(self, from: Duration, until: Duration) -> Int {
   @starts.count(request => from <= request.started <= until)
 }
 
-spec fn Told.failures(self, curve: Curve, stretch: Int?) -> Int {
-  @finishes.count(each => each.outcome is :failure and curve.is_in_part(each.due, stretch))
+spec fn Told.failures(self, curve: Curve, part: Part) -> Int {
+  @finishes.count(each => each.outcome is :failure and curve.is_in_part(each.due, part))
 }
 
 spec fn Told.successes(self) -> [Finish] { @finishes.filter(each => each.outcome is :success) }
@@ -46,19 +46,19 @@ spec fn Told.good(self, longest: Duration) -> Int {
   @finishes.count(each => each.outcome is :success and each.wait <= longest)
 }
 
-spec fn Finish.is_within(self, curve: Curve, stretch: Int?, limit: Duration) -> Bool {
-  curve.is_in_part(@due, stretch) and @wait >= 0s and ranking.round_up(@wait) <= limit
+spec fn Finish.is_within(self, curve: Curve, part: Part, limit: Duration) -> Bool {
+  curve.is_in_part(@due, part) and @wait >= 0s and ranking.round_up(@wait) <= limit
 }
 
-spec fn Told.rounded_within(self, curve: Curve, stretch: Int?, limit: Duration) -> Int {
-  @finishes.count(each => each.outcome is :success and each.is_within(curve, stretch, limit))
+spec fn Told.rounded_within(self, curve: Curve, part: Part, limit: Duration) -> Int {
+  @finishes.count(each => each.outcome is :success and each.is_within(curve, part, limit))
 }
 
 // The pacer's results are those of the finishes that it accepted.
 spec fn Told.matches(self, pacer: Pacer) -> Bool {
-  (every stretch: Int? { pacer.failed_in(stretch) == @failures(pacer.curve, stretch) })
-    and (every stretch: Int?, limit: Duration {
-      pacer.answered_within(limit, stretch) == @rounded_within(pacer.curve, stretch, limit)
+  (every part: Part { pacer.failed_in(part) == @failures(pacer.curve, part) })
+    and (every part: Part, limit: Duration {
+      pacer.answered_within(limit, part) == @rounded_within(pacer.curve, part, limit)
     })
     and every progress in pacer.results.by_goal { progress.good == @good(progress.goal.time) }
 }
@@ -192,16 +192,16 @@ pub proof fn percentile_is_the_wait_at_its_rank(
   calls: [Call],
   goals: [Goal],
   share: Share,
-  stretch: Int?,
+  part: Part,
   wait: Duration,
 ) {
-  require curve.has_part(stretch), wait >= 0s
+  require curve.has_part(part), wait >= 0s
 
   spec run = make_calls(curve, limits, calls, goals)
-  spec rank = ranking.rank_of(share, curve.arrivals_among(run.0.counts.total(), stretch))
-  spec found = run.0.percentile(share, stretch)
+  spec rank = ranking.rank_of(share, curve.arrivals_among(run.0.counts.total(), part))
+  spec found = run.0.percentile(share, part)
   spec answered =
-    run.1.finishes.filter(each => each.outcome is :success and curve.is_in_part(each.due, stretch))
+    run.1.finishes.filter(each => each.outcome is :success and curve.is_in_part(each.due, part))
 
   claim if answered.size < rank { found == :unanswered }
   claim if answered.count(each => each.wait < wait)
@@ -212,8 +212,8 @@ pub proof fn percentile_is_the_wait_at_its_rank(
 
   if found is some(:waited(limit)) {
     prove ranking.is_within(found, limit)
-    prove rank <= run.1.rounded_within(curve, stretch, limit)
-    prove run.1.rounded_within(curve, stretch, limit) <= answered.size
+    prove rank <= run.1.rounded_within(curve, part, limit)
+    prove run.1.rounded_within(curve, part, limit) <= answered.size
   }
 
   spec rounded = ranking.round_up(wait)
@@ -227,11 +227,10 @@ pub proof fn percentile_is_the_wait_at_its_rank(
     ranking.rounding_keeps_order(min(each.wait, wait), max(each.wait, wait))
   }
 
-  prove run.1.rounded_within(curve, stretch, rounded) >= answered.count(each => each.wait <= wait)
-  prove run.1.rounded_within(curve, stretch, rounded - 1us)
-    <= answered.count(each => each.wait < wait)
+  prove run.1.rounded_within(curve, part, rounded) >= answered.count(each => each.wait <= wait)
+  prove run.1.rounded_within(curve, part, rounded - 1us) <= answered.count(each => each.wait < wait)
   prove ranking.is_within(found, rounded)
-    == (rank > 0 and run.1.rounded_within(curve, stretch, rounded) >= rank)
+    == (rank > 0 and run.1.rounded_within(curve, part, rounded) >= rank)
 }
 
 // Two runs have reached the same point, but the `lost` successes of the better one were missed or
@@ -251,11 +250,11 @@ pub proof fn a_miss_or_a_failure_never_helps(
     and worse.0.in_flight.size == better.0.in_flight.size
     and is_permutation(better.1.successes(), worse.1.successes() + lost)
 
-  claim every share: Share, stretch: Int?, limit: Duration {
+  claim every share: Share, part: Part, limit: Duration {
     if differ_by_lost
-        and curve.has_part(stretch)
-        and ranking.is_within(worse.0.percentile(share, stretch), limit) {
-      ranking.is_within(better.0.percentile(share, stretch), limit)
+        and curve.has_part(part)
+        and ranking.is_within(worse.0.percentile(share, part), limit) {
+      ranking.is_within(better.0.percentile(share, part), limit)
     }
   }
 
@@ -265,14 +264,13 @@ pub proof fn a_miss_or_a_failure_never_helps(
     }
   }
 
-  prove every stretch: Int?, limit: Duration {
+  prove every part: Part, limit: Duration {
     if differ_by_lost {
-      worse.1.rounded_within(curve, stretch, limit)
-        <= better.1.rounded_within(curve, stretch, limit)
+      worse.1.rounded_within(curve, part, limit) <= better.1.rounded_within(curve, part, limit)
     }
   } by {
     if differ_by_lost {
-      fewer_are_within(better.1, worse.1, lost, curve, stretch, limit)
+      fewer_are_within(better.1, worse.1, lost, curve, part, limit)
     }
   }
 

@@ -7,16 +7,16 @@ proof fn fewer_are_within(
   worse: Told,
   lost: [Finish],
   curve: Curve,
-  stretch: Int?,
+  part: Part,
   limit: Duration,
 ) {
   require is_permutation(better.successes(), worse.successes() + lost)
-  claim worse.rounded_within(curve, stretch, limit) <= better.rounded_within(curve, stretch, limit)
+  claim worse.rounded_within(curve, part, limit) <= better.rounded_within(curve, part, limit)
 
-  prove better.rounded_within(curve, stretch, limit)
-    == better.successes().count(each => each.is_within(curve, stretch, limit))
-  prove worse.rounded_within(curve, stretch, limit)
-    == worse.successes().count(each => each.is_within(curve, stretch, limit))
+  prove better.rounded_within(curve, part, limit)
+    == better.successes().count(each => each.is_within(curve, part, limit))
+  prove worse.rounded_within(curve, part, limit)
+    == worse.successes().count(each => each.is_within(curve, part, limit))
 }
 
 proof fn fewer_are_good(better: Told, worse: Told, lost: [Finish], longest: Duration) {

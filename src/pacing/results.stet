@@ -2,7 +2,7 @@
 
 must not panic
 
-import ./curve { max_arrivals }
+import ./curve { Part, max_arrivals }
 import ./goal { Goal, Progress }
 import ./tally { Outcome, Tally }
 
@@ -34,8 +34,8 @@ internal fn Results.add(edit self, index: Int, outcome: Outcome, wait: Duration)
   if outcome is :success { goal.count_success(edit @by_goal, wait) }
 }
 
-internal fn Results.tally_of(self, stretch: Int?) -> read Tally {
-  require if stretch is some(index) { 0 <= index < @by_stretch.size } else { true }
+internal fn Results.tally_of(self, part: Part) -> read Tally {
+  require if part is some(index) { 0 <= index < @by_stretch.size } else { true }
 
-  if stretch is some(index) { @by_stretch[index] } else { @whole_run }
+  if part is some(index) { @by_stretch[index] } else { @whole_run }
 }
